@@ -1,0 +1,110 @@
+// Exact fractions of any size.
+import big { Integer, Nat }
+
+// A fraction is kept in lowest terms, so `==` compares values.
+pub type Fraction { pub readonly numerator: Integer, pub readonly denominator: Integer }
+  claim @denominator.value() > 0
+
+// The numerator and the denominator as plain numbers, for claims.
+pub spec fn Fraction.top(self) -> Int { @numerator.value() }
+pub spec fn Fraction.bottom(self) -> Int { @denominator.value() }
+
+// Whether this fraction is `top / bottom`.
+pub spec fn Fraction.equals(self, top: Int, bottom: Int) -> Bool {
+  bottom != 0 and @top() * bottom == top * @bottom()
+}
+
+pub fn whole(number: Int) -> Fraction {
+  claim result.top() == number and result.bottom() == 1
+
+  Fraction { numerator: Integer.from_int(number), denominator: Integer.from_int(1) }
+}
+
+pub fn from_integer(take number: Integer) -> Fraction {
+  claim result.top() == old number.value() and result.bottom() == 1
+
+  Fraction { numerator: number, denominator: Integer.from_int(1) }
+}
+
+pub fn from_count(count: Nat) -> Fraction {
+  claim result.top() == count.value() and result.bottom() == 1
+
+  from_integer(count.to_integer())
+}
+
+// Returns `top / bottom` in lowest terms.
+pub fn ratio(top: Integer, bottom: Integer) -> Fraction {
+  require not bottom.is_zero()
+  claim result.equals(top.value(), bottom.value())
+
+  // The common factor takes the sign of `bottom`, which leaves the denominator positive.
+  common = Integer.from_sign_and_magnitude(bottom.negative, top.magnitude.gcd(bottom.magnitude))
+  Fraction { numerator: divide_exactly(top, common), denominator: divide_exactly(bottom, common) }
+}
+
+fn divide_exactly(number: Integer, factor: Integer) -> Integer {
+  claim factor.value() != 0 and result.value() * factor.value() == number.value()
+
+  division = number.div_rem_floor(factor) else panic("a common factor isn't 0")
+  if not division.remainder.is_zero() { panic("a common factor leaves no remainder") }
+  division.quotient
+}
+
+pub fn Fraction.plus(self, other: Fraction) -> Fraction {
+  claim result.equals(@top() * other.bottom() + other.top() * @bottom(), @bottom() * other.bottom())
+
+  top = @numerator.mul(other.denominator).add(other.numerator.mul(@denominator))
+  ratio(top, @denominator.mul(other.denominator))
+}
+
+pub fn Fraction.minus(self, other: Fraction) -> Fraction {
+  claim result.equals(@top() * other.bottom() - other.top() * @bottom(), @bottom() * other.bottom())
+
+  top = @numerator.mul(other.denominator).sub(other.numerator.mul(@denominator))
+  ratio(top, @denominator.mul(other.denominator))
+}
+
+pub fn Fraction.times(self, other: Fraction) -> Fraction {
+  claim result.equals(@top() * other.top(), @bottom() * other.bottom())
+
+  ratio(@numerator.mul(other.numerator), @denominator.mul(other.denominator))
+}
+
+pub fn Fraction.over(self, other: Fraction) -> Fraction {
+  require not other.is_zero()
+  claim result.equals(@top() * other.bottom(), @bottom() * other.top())
+
+  ratio(@numerator.mul(other.denominator), @denominator.mul(other.numerator))
+}
+
+pub fn Fraction.half(self) -> Fraction { @over(whole(2)) }
+
+pub fn Fraction.is_zero(self) -> Bool { @numerator.is_zero() }
+
+pub fn Fraction.is_negative(self) -> Bool { @is_below(whole(0)) }
+
+pub fn Fraction.is_below(self, other: Fraction) -> Bool {
+  claim result == (@top() * other.bottom() < other.top() * @bottom())
+
+  @numerator.mul(other.denominator).compare(other.numerator.mul(@denominator)) < 0
+}
+
+// Returns the fraction as a count, or none if it's negative or isn't whole.
+pub fn Fraction.to_count(self) -> Nat? {
+  claim if result is some(count) { @equals(count.value(), 1) }
+  claim (result is none) == (@top() < 0 or @top() % @bottom() != 0)
+
+  division = @numerator.div_rem_floor(@denominator) else panic("a denominator isn't 0")
+  if @is_negative() { return none }
+  proof division_is_unique(@top(), @bottom(), division.quotient.value(), division.remainder.value())
+  if not division.remainder.is_zero() { return none }
+  division.quotient.magnitude
+}
+
+pub fn Fraction.rounded(self, rounding: Round) -> Integer {
+  claim big.is_rounded_quotient(result.value(), @top(), @bottom(), rounding)
+
+  @numerator.div_rounded(@denominator, rounding) else panic("a denominator isn't 0")
+}
+
+pub fn power_of_ten(exponent: Size) -> Fraction { from_integer(Integer.from_int(10).pow(exponent)) }

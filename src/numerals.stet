@@ -1,0 +1,69 @@
+// Reads and writes fractions as a teacher would.
+import big { Integer, Nat }
+import system
+import ./fraction { Fraction, power_of_ten, whole }
+
+// Reads a run of digits.
+pub fn parse_count(text: Str) -> Nat? { Nat.parse_decimal(text, system.no_limit) }
+
+// Reads a number such as 12, -0.25 or 98/3.
+pub fn parse(text: Str) -> Fraction? {
+  rest = text.strip_prefix("-") else text.strip_prefix("−") else return parse_unsigned(text)
+  whole(0).minus(try parse_unsigned(rest))
+}
+
+fn parse_unsigned(text: Str) -> Fraction? {
+  if text.cut('/') is (top, some(bottom)) {
+    divisor = fraction.from_count(try parse_count(bottom))
+    if divisor.is_zero() { return none }
+    return fraction.from_count(try parse_count(top)).over(divisor)
+  }
+
+  (units, after_point) = text.cut('.')
+  decimals = after_point else ""
+  fraction.from_count(try parse_count("{units}{decimals}")).over(power_of_ten(decimals.size))
+}
+
+// Writes the exact value: as a decimal if that ends, and otherwise as a fraction such as 98/3.
+pub fn exact(value: Fraction) -> Text {
+  decimal(value) else "{signed(value.numerator)}/{value.denominator}"
+}
+
+// Writes the value as a decimal, or returns none if that would never end.
+pub fn decimal(value: Fraction) -> Text? {
+  // A decimal that ends has fewer places than its denominator has bits.
+  places = value.denominator.magnitude.bit_length()
+  shifted = value.times(power_of_ten(places))
+  if shifted.denominator != Integer.from_int(1) { return none }
+
+  var text = with_point(shifted.numerator, places)
+  while text.ends_with("0") { _ = text.pop() }
+  text.trim_suffix(".")
+}
+
+// Writes the exact value, and after it a rounded one if it's a fraction, as in "98/3 ≈ 32.67".
+pub fn with_estimate(value: Fraction, detail: Fraction) -> Text {
+  decimal(value) else "{exact(value)} ≈ {estimate(value, detail)}"
+}
+
+// Rounds the value to two places, or to more if it takes more to show a hundredth of `detail`.
+pub fn estimate(value: Fraction, detail: Fraction) -> Text {
+  require whole(0).is_below(detail)
+
+  var places: Size = 2
+  while detail.times(power_of_ten(places - 2)).is_below(whole(1)) { places += 1 }
+  with_point(value.times(power_of_ten(places)).rounded(:half_up), places)
+}
+
+fn signed(number: Integer) -> Text { "{sign(number)}{number.magnitude}" }
+
+fn sign(number: Integer) -> Str {
+  if number.negative { "−" } else { "" }
+}
+
+// Writes the digits with the last `places` of them after a decimal point.
+fn with_point(number: Integer, places: Size) -> Text {
+  digits = number.magnitude.decimal().pad_start(places + 1, '0')
+  point = digits.size - places
+  "{sign(number)}{digits[..point]}.{digits[point..]}"
+}
