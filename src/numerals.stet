@@ -41,6 +41,12 @@ pub fn decimal(value: Fraction) -> Text? {
   text.trim_suffix(".")
 }
 
+// Writes "10–20", or "−10 to 0" where a dash would look like a minus sign.
+pub fn range(lower: Fraction, upper: Fraction) -> Text {
+  dash = if lower.is_negative() { " to " } else { "–" }
+  "{exact(lower)}{dash}{exact(upper)}"
+}
+
 // Writes the exact value, and after it a rounded one if it's a fraction, as in "98/3 ≈ 32.67".
 pub fn with_estimate(value: Fraction, detail: Fraction) -> Text {
   decimal(value) else "{exact(value)} ≈ {estimate(value, detail)}"

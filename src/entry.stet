@@ -1,0 +1,91 @@
+// Reads the table as the teacher entered it. README.md describes the format.
+import big { Nat }
+import unicode
+import ./fraction { Fraction }
+import ./numerals
+import ./refusal { Refusal, at_line }
+
+// A class with its limits as they were written. Its count is none if it's missing.
+pub data Row { line_number: Int, lower: Fraction, upper: Fraction, count: Nat? }
+
+pub data Entry {
+  title: Text? = none,
+  variable: Text? = none,  // what was measured, such as "Height (cm)"
+  median: Fraction? = none,
+  rows: List<Row> = [],
+}
+
+// What may stand between a class and its count, and between the two limits of a class.
+const separators = ascii_set(" \t,;:|")
+const dashes: List<Text> = ["to", "–", "—"]
+
+pub fn parse(text: Str) -> Entry {
+  var entry = Entry {}
+  for index, written in text.trim_prefix("\u{feff}").lines() {
+    line = unicode.trim(written)
+    if line.is_empty() or line.starts_with("#") { continue }
+
+    if line[0].is_letter() and line.cut(':') is (name, some(value)) {
+      entry.set(index + 1, name.trim().lower_ascii(), unicode.trim(value))
+    } else {
+      entry.rows.push(parse_row(index + 1, line))
+    }
+  }
+
+  if entry.rows.is_empty() { fail Refusal { message: "the table has no classes" } }
+  entry
+}
+
+fn Entry.set(edit self, line_number: Int, name: Str, value: Str) {
+  was_set = match name {
+    "title" => replace(edit @title, value) is not none
+    "variable" => replace(edit @variable, value) is not none
+    "median" => {
+      median = numerals.parse(value)
+        else fail at_line(line_number, "the median has to be a number, such as 32.5 or 98/3")
+      replace(edit @median, median) is not none
+    }
+    else => fail at_line(line_number, "the settings are title, variable and median")
+  }
+
+  if was_set { fail at_line(line_number, "the {name} is given twice") }
+}
+
+fn parse_row(line_number: Int, line: Str) -> Row {
+  unreadable = at_line(line_number, "expected a class and its count, such as 10-19 7")
+  gap = line.bytes.find_last_where(byte => separators.has(byte)) else fail unreadable
+  (lower, upper) = parse_limits(line[..gap].trim_chars(separators)) else fail unreadable
+  if upper.is_below(lower) { fail at_line(line_number, "the class ends before it begins") }
+
+  written = line[gap + 1..]
+  count = numerals.parse_count(written)
+  if count is none and written != "?" and written != "x" {
+    fail at_line(line_number, "a count has to be a whole number, 0 or more, or ? if it's missing")
+  }
+
+  Row { line_number, lower, upper, count }
+}
+
+// Reads "10-19", "-5 to 0", or "3" for a class of one value.
+fn parse_limits(text: Str) -> (Fraction, Fraction)? {
+  if numerals.parse(text) is some(value) { return (value, value) }
+
+  (lower, upper) = try cut_at_dash(text)
+  (try numerals.parse(lower.trim()), try numerals.parse(upper.trim()))
+}
+
+fn cut_at_dash(text: Str) -> (Str, Str)? {
+  for dash in dashes {
+    if text.cut_text(dash) is (lower, some(upper)) { return (lower, upper) }
+  }
+
+  // A hyphen at the very start is a minus sign.
+  (_, after) = text.trim_prefix("-").cut('-')
+  upper = try after
+  (text[..text.size - upper.size - 1], upper)
+}
+
+// The class as it was written, such as "10–19".
+pub fn Row.label(self) -> Text {
+  if @lower == @upper { numerals.exact(@lower) } else { numerals.range(@lower, @upper) }
+}

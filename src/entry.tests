@@ -1,0 +1,33 @@
+import ./fraction { whole }
+
+fn described(text: Str) -> Text {
+  entry = parse(text) catch e { return e.message }
+  entry.rows.map(row => "{row.label()}: {row.count?.decimal() else "?"}").join(", ")
+}
+
+expect described(each("10-19 7", "10 - 19, 7", "10–19\t7", "10 to 19 | 7", "10-19: 7"))
+  == "10–19: 7"
+
+expect described(each("-10--5 2", "-10 to -5 2", "−10 - −5 2")) == "−10 to −5: 2"
+expect described("\u{feff}# Shoes\r\n\r\n3 1\r\n3.5-4.5 ?\r\n5-6 x") == "3: 1, 3.5–4.5: ?, 5–6: ?"
+
+test "settings" {
+  entry = parse("Title: Test 2: marks\nvariable : Mark\n0-10 4\nmedian: 5")
+  expect entry.title == "Test 2: marks"
+  expect entry.variable == "Mark"
+  expect entry.median == whole(5)
+}
+
+expect described(each("", "title: Empty")) == "the table has no classes"
+expect described("0-1 1\n9-5 1") == "line 2: the class ends before it begins"
+expect described("median: 1\nmedian: 1") == "line 2: the median is given twice"
+expect described("median: ?") == "line 1: the median has to be a number, such as 32.5 or 98/3"
+expect described("mean: 4") == "line 1: the settings are title, variable and median"
+
+expect described(each("10-19", "60+ 4", "10- 4", "10 19 4", "0-9 1,200", "Marks, Pupils", ", 4"))
+  == "line 1: expected a class and its count, such as 10-19 7"
+
+expect described(each("0-9 -1", "0-9 2.5", "0-9 many", "0-9,"))
+  == "line 1: a count has to be a whole number, 0 or more, or ? if it's missing"
+
+test "any text is read or refused" (text: Text) { _ = described(text) }
