@@ -12,7 +12,7 @@ pub data Entry {
   title: Text? = none,
   variable: Text? = none,  // what was measured, such as "Height (cm)"
   median: Fraction? = none,
-  rows: List<Row> = [],
+  rows: List<Row> = [],  // lowest class first, in whatever order they were written
 }
 
 // What may stand between a class and its count, and between the two limits of a class.
@@ -33,6 +33,7 @@ pub fn parse(text: Str) -> Entry {
   }
 
   if entry.rows.is_empty() { fail Refusal { message: "the table has no classes" } }
+  entry.rows.sort_with((a, b) => a.lower.is_below(b.lower))
   entry
 }
 

@@ -1,0 +1,40 @@
+import ./entry
+
+// Takes classes with spaces between them, and returns their boundaries or the refusal.
+fn repaired(classes: Str) -> Text {
+  rows = entry.parse(classes.words().map(class => "{class} 1").join("\n")).rows
+  boundaries = repair(rows) catch e { return e.message }
+  boundaries.values.map(value => exact(value)).join(" ")
+}
+
+expect repaired("0-10 10-15 15-40") == "0 10 15 40"
+expect repaired("10-19 20-24 25-39") == "9.5 19.5 24.5 39.5"
+expect repaired("25-39 10-19 20-24") == "9.5 19.5 24.5 39.5"
+expect repaired("1.0-1.4 1.5-1.9") == "0.95 1.45 1.95"
+expect repaired("100-190 200-290") == "95 195 295"
+expect repaired("0 1 2-4") == "−0.5 0.5 1.5 4.5"
+expect repaired("10-19") == "10 19"
+
+expect repaired("0-10 5-15") == "line 2: 5–15 overlaps 0–10"
+expect repaired("0-10 0-10") == "line 2: 0–10 overlaps 0–10"
+expect repaired("0-10 10 10-20") == "line 2: the class 10 has no width"
+expect repaired("7") == "line 1: the class 7 has no width"
+expect repaired("0-9 20-29 30-39").starts_with("line 2: the gap of 11 between 0–9 and 20–29 can't")
+expect repaired("0-10 10-20 21-30").starts_with("line 3: the gap of 1 between 10–20 and 21–30")
+expect repaired("0-10 20-30").starts_with("line 2: the gap of 10 between 0–10 and 20–30 can't")
+
+test "each whole-number class becomes as wide as the number of values in it" (
+  start: i16,
+  first: u8,
+  second: u8,
+  more: List<u8>,
+) {
+  var classes = "", next = Int(start), expected: List<Text> = [exact(whole(2 * next - 1).half())]
+  for extra in [first, second][..] + more {
+    classes.add("{next}-{next + extra} ")
+    next += Int(extra) + 1
+    expected.push(exact(whole(2 * next - 1).half()))
+  }
+
+  expect repaired(classes) == expected.join(" ")
+}
