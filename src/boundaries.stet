@@ -32,16 +32,16 @@ pub fn repair(rows: [Row]) -> Boundaries {
 
 // Returns the gap between one class and the next, which has to be the same all the way along.
 fn common_gap(rows: [Row]) -> Fraction {
+  if rows.size == 1 { return whole(0) }
+
   gaps = List.filled_by(rows.size - 1, i => rows[i + 1].lower.minus(rows[i].upper))
-  var smallest = gaps.first() else return whole(0)
   for i, gap in gaps {
     if gap.is_negative() {
       fail at_line(rows[i + 1].line_number, "{rows[i + 1].label()} overlaps {rows[i].label()}")
     }
-
-    if gap.is_below(smallest) { smallest = gap }
   }
 
+  smallest = fraction.smallest(gaps)
   for i, gap in gaps {
     if gap != smallest or is_hole(gap, rows[i], rows[i + 1]) {
       fail at_line(

@@ -108,3 +108,14 @@ pub fn Fraction.rounded(self, rounding: Round) -> Integer {
 }
 
 pub fn power_of_ten(exponent: Size) -> Fraction { from_integer(Integer.from_int(10).pow(exponent)) }
+
+pub fn smallest(values: [Fraction]) -> Fraction {
+  require values.size > 0
+
+  var best = values[0]
+  for value in values {
+    if value.is_below(best) { best = value }
+  }
+
+  best
+}

@@ -1,0 +1,64 @@
+// A finished frequency table, in which the classes touch and every count is known.
+import big { Nat }
+import ./boundaries { Boundaries }
+import ./fraction { Fraction, whole }
+import ./refusal { Refusal }
+
+// A point on a graph, in the units of its axes.
+pub data Point { x: Fraction, y: Fraction }
+
+// `before` is the total count of the classes below this one.
+pub data Class { lower: Fraction, upper: Fraction, count: Nat, before: Nat }
+
+pub fn Class.width(self) -> Fraction { @upper.minus(@lower) }
+
+pub fn Class.midpoint(self) -> Fraction { @lower.plus(@upper).half() }
+
+pub fn Class.frequency(self) -> Fraction { fraction.from_count(@count) }
+
+// The height of the rising curve at the start of this class, and at its end.
+pub fn Class.rise_from(self) -> Fraction { fraction.from_count(@before) }
+pub fn Class.rise_to(self) -> Fraction { fraction.from_count(@before.add(@count)) }
+
+pub type Distribution { pub readonly classes: List<Class>, pub readonly total: Nat }
+
+pub fn Distribution.new(boundaries: Boundaries, counts: [Nat]) -> Distribution {
+  require counts.size + 1 == boundaries.values.size
+
+  var classes = List<Class>(), total = Nat.zero()
+  for i, count in counts {
+    classes.push(Class {
+      lower: boundaries.values[i],
+      upper: boundaries.values[i + 1],
+      count,
+      before: total,
+    })
+
+    total = total.add(count)
+  }
+
+  if total.is_zero() {
+    fail Refusal { message: "every count is 0, so there's nothing to draw" }
+  }
+
+  Distribution { classes, total }
+}
+
+pub fn Distribution.first(self) -> read Class { @classes[0] }
+pub fn Distribution.last(self) -> read Class { @classes[@classes.size - 1] }
+
+pub fn Distribution.narrowest_width(self) -> Fraction {
+  fraction.smallest(@classes.map(class => class.width()))
+}
+
+// The "less than" curve: how many values lie below each boundary.
+pub fn Distribution.rising_curve(self) -> List<Point> {
+  start: List<Point> = [Point { x: @first().lower, y: whole(0) }]
+  start + @classes.map(class => Point { x: class.upper, y: class.rise_to() })
+}
+
+// The "more than" curve: how many values lie above each boundary.
+pub fn Distribution.falling_curve(self) -> List<Point> {
+  total = fraction.from_count(@total)
+  @rising_curve().map(point => Point { x: point.x, y: total.minus(point.y) })
+}

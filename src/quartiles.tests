@@ -1,0 +1,41 @@
+import ./numerals { exact }
+import ./samples { Sample, number, table_of }
+
+fn quartiles_of(rows: Str) -> Text {
+  data = table_of(rows)
+  Quartile.all.map(quartile => exact(read_off(data, quartile).value)).join(" ")
+}
+
+expect quartiles_of("0-10 5; 10-20 8; 20-30 20; 30-40 15; 40-50 7; 50-60 5") == "21 28.5 38"
+expect quartiles_of("10-19 3; 20-24 6; 25-39 4") == "473/24 269/12 27.3125"
+expect quartiles_of("0-10 0; 10-20 1; 20-30 0") == "12.5 15 17.5"
+
+test "a level curve is read at its first point" {
+  data = table_of("0-10 5; 10-20 0; 20-30 0; 30-40 5")
+  expect read_off(data, :median).value == number("10")
+  expect read_off(data, :median).level_until(data) == number("30")
+  expect read_off(data, :lower).level_until(data) is none
+}
+
+// Counts the values below `limit`, supposing that each class's values are spread evenly over it.
+fn count_below(sample: Sample, limit: Fraction) -> Fraction {
+  var total = whole(0)
+  for i, (width, count) in sample.classes {
+    var covered = limit.minus(whole(sample.boundary(i)))
+    if covered.is_negative() { break }
+    if whole(width).is_below(covered) { covered = whole(width) }
+    total = total.plus(covered.times(whole(count)).over(whole(width)))
+  }
+
+  total
+}
+
+test "a quartile is the lowest value with its share of the data below it" (
+  sample: Sample,
+  quartile: Quartile,
+) {
+  share = whole(sample.classes.sum(class => class.1) * quartile.quarters).over(whole(4))
+  value = read_off(sample.data(), quartile).value
+  expect count_below(sample, value) == share
+  expect count_below(sample, value.minus(number("0.001"))).is_below(share)
+}
