@@ -119,3 +119,14 @@ pub fn smallest(values: [Fraction]) -> Fraction {
 
   best
 }
+
+pub fn largest(values: [Fraction]) -> Fraction {
+  require values.size > 0
+
+  var best = values[0]
+  for value in values {
+    if best.is_below(value) { best = value }
+  }
+
+  best
+}

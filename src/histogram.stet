@@ -1,0 +1,73 @@
+// The bars of the histogram, the frequency polygon that joins their tops, and the mode.
+import ./distribution { Class, Distribution, Point }
+import ./fraction { Fraction, whole }
+
+pub data Bar { left: Fraction, right: Fraction, height: Fraction }
+
+pub fn Bar.width(self) -> Fraction { @right.minus(@left) }
+
+pub data Histogram {
+  bars: List<Bar>,
+  // Whether a height is a frequency density. If the classes are equally wide, it's just the count.
+  shows_density: Bool,
+}
+
+pub fn Histogram.new(data: Distribution) -> Histogram {
+  first_width = data.first().width()
+  shows_density = data.classes.any(class => class.width() != first_width)
+  area_per_count = if shows_density { whole(1) } else { first_width }
+  Histogram { bars: data.classes.map(class => bar_for(class, area_per_count)), shows_density }
+}
+
+fn bar_for(class: Class, area_per_count: Fraction) -> Bar {
+  height = class.frequency().times(area_per_count).over(class.width())
+  Bar { left: class.lower, right: class.upper, height }
+}
+
+pub fn Histogram.tallest(self) -> Fraction { fraction.largest(@bars.map(bar => bar.height)) }
+
+// The middle of each bar's top. The polygon is closed by an empty class at each end, which is as
+// wide as its neighbour.
+pub fn Histogram.polygon(self) -> List<Point> {
+  first = @bars[0]
+  last = @bars[@bars.size - 1]
+  var points: List<Point> = [Point { x: first.left.minus(first.width().half()), y: whole(0) }]
+  for bar in @bars {
+    points.push(Point { x: bar.left.plus(bar.right).half(), y: bar.height })
+  }
+
+  points.push(Point { x: last.right.plus(last.width().half()), y: whole(0) })
+  points
+}
+
+// Two lines cross `peak`, from each top corner to the top of the neighbour on the other side.
+// `before` and `after` are the heights of those neighbours, and the mode is `crossing.x`.
+pub data Mode { peak: Bar, before: Fraction, after: Fraction, crossing: Point }
+
+// Returns a mode for each tallest bar. Neighbours that tie count as one wide bar, and if all the
+// bars tie there's no mode.
+pub fn Histogram.modes(self) -> List<Mode> {
+  var steps = List<Bar>()
+  for run in @bars.chunks_by(bar => bar.height) {
+    steps.push(Bar { ..run[0], right: run[run.size - 1].right })
+  }
+
+  if steps.size == 1 and @bars.size > 1 { return [] }
+
+  tallest = @tallest()
+  var modes = List<Mode>()
+  for i, peak in steps {
+    if peak.height != tallest { continue }
+    before = if i > 0 { steps[i - 1].height } else { whole(0) }
+    after = if i + 1 < steps.size { steps[i + 1].height } else { whole(0) }
+    modes.push(Mode { peak, before, after, crossing: crossing(peak, before, after) })
+  }
+
+  modes
+}
+
+fn crossing(peak: Bar, before: Fraction, after: Fraction) -> Point {
+  rise = peak.height.minus(before)
+  share = rise.over(rise.plus(peak.height.minus(after)))
+  Point { x: peak.left.plus(share.times(peak.width())), y: before.plus(share.times(rise)) }
+}
