@@ -1,0 +1,98 @@
+// Solves for one missing count, from the median.
+import big { Nat }
+import ./boundaries { Boundaries }
+import ./distribution { Distribution }
+import ./fraction { Fraction, whole }
+import ./numerals { exact }
+import ./quartiles
+import ./refusal { Refusal }
+
+// A total that may include the missing count x. It stands for `known + unknown × x`.
+pub data Linear { known: Fraction, unknown: Fraction }
+
+// Says that at the median, the rising curve is at half of `total`.
+pub data Equation {
+  median: Fraction,
+  class_index: Size,  // the class that the median is in
+  share: Fraction,    // how far through that class it is, up to 1
+  total: Linear,
+  before: Linear,  // the counts below that class
+  within: Linear,  // that class's own count
+}
+
+// Twice the height of the curve at the median, which has to equal the total.
+pub fn Equation.twice_height(self) -> Linear {
+  Linear {
+    known: @before.known.plus(@share.times(@within.known)).times(whole(2)),
+    unknown: @before.unknown.plus(@share.times(@within.unknown)).times(whole(2)),
+  }
+}
+
+pub data Solved { equation: Equation, count: Nat, data: Distribution }
+
+// Fills in the one count that's none.
+pub fn solve(boundaries: Boundaries, counts: [Nat?], median: Fraction) -> Solved {
+  require counts.size + 1 == boundaries.values.size
+  require counts.count(count => count is none) == 1
+
+  equation = equation_for(boundaries.values, counts, median)
+  root = equation.root()
+  count = root.to_count() else fail Refusal {
+    message: "the missing count works out to {exact(root)}, but it has to be a whole number, 0 or more",
+  }
+
+  // The equation can also hold further along a level stretch of the curve than the median.
+  data = Distribution(boundaries, counts.map(each => each else count))
+  actual = quartiles.read_off(data, :median).value
+  if actual != median {
+    fail Refusal {
+      message: "the missing count works out to {count}, but the curve is then level from "
+        + "{exact(actual)} to {exact(median)}, and the median is read at {exact(actual)}",
+    }
+  }
+
+  Solved { equation, count, data }
+}
+
+fn equation_for(edges: [Fraction], counts: [Nat?], median: Fraction) -> Equation {
+  end = edges.find_where(edge => not edge.is_below(median))
+  if end is not some(index) or index == 0 {
+    all = numerals.range(edges[0], edges[edges.size - 1])
+    fail Refusal { message: "the median has to lie inside the classes, which cover {all}" }
+  }
+
+  class_index = index - 1
+  Equation {
+    median,
+    class_index,
+    share: median.minus(edges[class_index]).over(edges[index].minus(edges[class_index])),
+    total: sum_of(counts),
+    before: sum_of(counts[..class_index]),
+    within: sum_of(counts[class_index..index]),
+  }
+}
+
+fn sum_of(counts: [Nat?]) -> Linear {
+  var known = Nat.zero()
+  for each in counts {
+    if each is some(count) { known = known.add(count) }
+  }
+
+  Linear { known: fraction.from_count(known), unknown: whole(counts.count(each => each is none)) }
+}
+
+fn Equation.root(self) -> Fraction {
+  right = @twice_height()
+  slope = @total.unknown.minus(right.unknown)
+  difference = right.known.minus(@total.known)
+
+  // x cancels out if the median is the midpoint of the class whose count is missing.
+  if slope.is_zero() {
+    how_many = if difference.is_zero() { "every count above 0" } else { "no count" }
+    fail Refusal {
+      message: "the missing count can't be found, since {how_many} gives a median of {exact(@median)}",
+    }
+  }
+
+  difference.over(slope)
+}
