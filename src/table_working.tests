@@ -1,0 +1,35 @@
+fn solving(lines: Str) -> Problem { problem.solve(lines.replace(";", "\n")) }
+
+test "the repair and the missing count are worked in full" {
+  all = steps_for(solving("median: 27.5; 10-19 3; 20-29 5; 30-39 ?"))
+  expect all[0].plain_text(1) == """
+    1. Repair the class boundaries
+       gap = 20 − 19 = 1
+       Move every limit outward by half of the gap. For 10–19:
+       lower = 10 − 0.5 = 9.5
+       upper = 19 + 0.5 = 19.5
+
+    """
+  expect all[1].plain_text(2) == """
+    2. Find the missing count
+       Call it x, so the total is 8 + x. The median, 27.5, is in the class 19.5–29.5, and the share of that class below it is:
+       share = (27.5 − 19.5) ÷ 10 = 0.8
+       Half of the total lies below the median: the earlier classes, and that share.
+       (8 + x) ÷ 2 = 3 + 0.8 × 5
+       8 + x = 14
+       x = 6
+
+    """
+}
+
+test "x may be on both sides" {
+  below = steps_for(solving("median: 14; 0-10 ?; 10-20 5; 20-30 2"))[1].plain_text(2)
+  expect below.ends_with("(7 + x) ÷ 2 = x + 0.4 × 5\n   7 + x = 4 + 2x\n   x = 3\n")
+  within = steps_for(solving("median: 14; 0-10 3; 10-20 ?; 20-30 2"))[1].plain_text(2)
+  expect within.ends_with("(5 + x) ÷ 2 = 3 + 0.4 × x\n   5 + x = 6 + 0.8x\n   x = 5\n")
+}
+
+test "the finished table" {
+  all = columns(solving("median: 27.5; 10-19 3; 20-29 5; 30-39 ?"))
+  expect all.map(column => column.cells[2]).join("|") == "30–39|29.5–39.5|10|x = 6|14|6"
+}
