@@ -1,0 +1,186 @@
+// The arithmetic that goes beside each graph.
+import ./distribution { Distribution }
+import ./fraction { Fraction }
+import ./histogram { Histogram, Mode }
+import ./numerals { exact, range, with_estimate }
+import ./quartiles { Quartile, Reading }
+import ./steps { Ink, Line, Step, equals, operand }
+
+// How a quartile is written. `height` is the formula for the height of its construction.
+pub data Notation { name: Str, symbol: Str, height: Str, ink: Ink }
+
+pub fn notation(quartile: Quartile) -> Notation {
+  match quartile {
+    :lower => Notation { name: "lower quartile", symbol: "Q₁", height: "N/4", ink: :lower_quartile }
+    :median => Notation { name: "median", symbol: "Median", height: "N/2", ink: :median }
+    :upper => Notation {
+      name: "upper quartile",
+      symbol: "Q₃",
+      height: "3N/4",
+      ink: :upper_quartile,
+    }
+  }
+}
+
+// Writes a result the same way in the working and on the graph.
+pub fn value_text(data: Distribution, value: Fraction) -> Text {
+  with_estimate(value, data.narrowest_width())
+}
+
+pub fn histogram_steps(data: Distribution) -> List<Step> {
+  bars = Histogram(data)
+  modes = bars.modes()
+  var all: List<Step> = [heights_step(data, bars)]
+  for index, mode in modes { all.push(mode_step(data, mode, index, modes.size)) }
+  if modes.is_empty() {
+    all.push(Step {
+      heading: "Look for the mode",
+      ink: :mode,
+      lines: [:prose("All the bars are equally tall, so there is no mode.")],
+    })
+  }
+
+  all
+}
+
+fn heights_step(data: Distribution, bars: Histogram) -> Step {
+  heading = "Find the heights of the bars"
+  if not bars.shows_density {
+    text = "Every class is {exact(data.first().width())} wide, so a bar's height can be its count."
+    return Step { heading, lines: [:prose(text)] }
+  }
+
+  var lines: List<Line> = [
+    :prose("The widths differ, so height = count ÷ width. Then each bar's area is its count."),
+  ]
+  for i, class in data.classes {
+    height = bars.bars[i].height
+    lines.push(
+      equals(
+        "{range(class.lower, class.upper)}: height",
+        "{class.count} ÷ {operand(class.width())} = {with_estimate(height, height)}",
+      )
+    )
+  }
+
+  Step { heading, lines }
+}
+
+fn mode_step(data: Distribution, mode: Mode, index: Int, count: Int) -> Step {
+  peak = mode.peak
+  is_merged = not data.classes.any(class => class.lower == peak.left and class.upper == peak.right)
+  subject = if is_merged {
+    "Bars of the same height make one tallest bar,"
+  } else if count > 1 {
+    "One of the tallest bars is"
+  } else {
+    "The tallest bar is"
+  }
+
+  rise = peak.height.minus(mode.before)
+  fall = peak.height.minus(mode.after)
+  Step {
+    heading: if count > 1 { "Construct mode {index + 1} of {count}" } else { "Construct the mode" },
+    ink: :mode,
+    lines: [
+      :prose(
+        "{subject} {range(peak.left, peak.right)}. Join each top corner to the top of the "
+          + "neighbour opposite, and go down from where the lines cross."
+      ),
+      :prose("The bar starts at L, is w wide, and stands a and b above its neighbours."),
+      equals("a", "{operand(peak.height)} − {operand(mode.before)} = {exact(rise)}"),
+      equals("b", "{operand(peak.height)} − {operand(mode.after)} = {exact(fall)}"),
+      :equation([:run("Mode")], [:run("L +"), :over("a", "a + b"), :run("× w")]),
+      :equation(
+        [],
+        [
+          :run("{operand(peak.left)} +"),
+          :over(operand(rise), "{operand(rise)} + {operand(fall)}"),
+          :run("× {operand(peak.width())}"),
+        ],
+      ),
+      :answer("Mode", value_text(data, mode.crossing.x)),
+    ],
+  }
+}
+
+pub fn polygon_steps(data: Distribution) -> List<Step> {
+  var midpoints: List<Line> = [:prose("Plot the height of each bar at the middle of its class.")]
+  for class in data.classes {
+    sum = "{operand(class.lower)} + {operand(class.upper)}"
+    midpoints.push(equals("({sum}) ÷ 2", exact(class.midpoint())))
+  }
+
+  points = Histogram(data).polygon()
+  first = data.first()
+  last = data.last()
+  ends: List<Line> = [
+    :prose("Add an empty class at each end, as wide as its neighbour, and join up the points."),
+    equals("{operand(first.midpoint())} − {operand(first.width())}", exact(points[0].x)),
+    equals(
+      "{operand(last.midpoint())} + {operand(last.width())}",
+      exact(points[points.size - 1].x),
+    ),
+  ]
+  [
+    Step { heading: "Find the midpoints", lines: midpoints },
+    Step { heading: "Close the polygon", lines: ends },
+  ]
+}
+
+pub fn curve_steps(data: Distribution) -> List<Step> {
+  readings = Quartile.all.map(quartile => quartiles.read_off(data, quartile))
+  var all: List<Step> = [method_step()]
+  for reading in readings { all.push(reading_step(data, reading)) }
+
+  low = readings[0].value
+  high = readings[2].value
+  all.push(Step {
+    heading: "Find the interquartile range",
+    lines: [
+      equals("Q₃ − Q₁", "{operand(high)} − {operand(low)}"),
+      :answer("IQR", value_text(data, high.minus(low))),
+    ],
+  })
+
+  all
+}
+
+fn method_step() -> Step {
+  Step {
+    heading: "Join the running totals with a ruler",
+    lines: [
+      :prose(
+        "Go across at a height h to the rising curve, then down. The class that you reach starts "
+          + "at L, is w wide, and has a count of f, with F below it."
+      ),
+      :equation([:run("value")], [:run("L +"), :over("h − F", "f"), :run("× w")]),
+    ],
+  }
+}
+
+fn reading_step(data: Distribution, reading: Reading) -> Step {
+  written = notation(reading.quartile)
+  class = reading.class
+  height = exact(reading.height)
+  crossing = if reading.quartile is :median { " The two curves cross here." } else { "" }
+  var lines: List<Line> = [
+    :prose(
+      "h = {written.height} = {height} is reached in {range(class.lower, class.upper)}.{crossing}"
+    ),
+    :equation(
+      [:run(written.symbol)],
+      [
+        :run("{operand(class.lower)} +"),
+        :over("{height} − {class.before}", "{class.count}"),
+        :run("× {operand(class.width())}"),
+      ],
+    ),
+    :answer(written.symbol, value_text(data, reading.value)),
+  ]
+  if reading.level_until(data) is some(end) {
+    lines.push(:prose("The curve stays level as far as {exact(end)}. Its first point is taken."))
+  }
+
+  Step { heading: "Construct the {written.name}", ink: written.ink, lines }
+}
