@@ -1,4 +1,3 @@
-import ./numerals
 import ./samples { Sample, number, table_of }
 
 const unequal = "0-10 10; 10-15 15; 15-35 40"
