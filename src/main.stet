@@ -4,12 +4,14 @@ import io
 import system
 import ./problem
 import ./sections { Section }
+import ./sheet
 
-// Works through a frequency table, read from FILE or from standard input.
+// Draws the worked graphs of a frequency table, read from FILE or from standard input, as SVG.
 data Options {
   file: cli.File?,
   out: cli.File?,       // save to this file in place of printing
   only: List<Section>,  // keep just this section
+  text: Bool,           // write just the working, as plain text
 }
 
 Options is cli.Cli { file as "FILE", out as "-o --out", only as "--only" }
@@ -32,7 +34,12 @@ fn run(options: Options) {
   text = read_table(options) catch io.Error(e) { fail Failure.bad_input("{e}") }
   solved = problem.solve(text) catch e { fail Failure.refused(e.message) }
   chosen = Section.all.filter(section => options.only.is_empty() or options.only.has(section))
-  output = sections.plain_text(solved, chosen)
+  output = if options.text {
+    sections.plain_text(solved, chosen)
+  } else {
+    sheet.svg(solved, chosen)
+  }
+
   io.save_or_print(options.out?.path(), add => add(output)) catch e {
     fail Failure.write_failed("can't write the output: {e}")
   }

@@ -10,16 +10,17 @@ fn with_tool(scene: fn()) {
 test "a table comes from a file or standard input, and is printed or saved" with scenarios {
   with_tool(() => {
     printed = run_command("marks")
-    expect printed.stdout.contains("x = 6") and printed.stdout.contains("Median = 27.5")
+    expect printed.stdout.starts_with("<svg ") and printed.stdout.ends_with("</svg>\n")
+    expect printed.stdout.contains(">x = 6<") and printed.stdout.contains(">= 27.5<")
     expect run_command("", input: marks) == printed
     expect run_command("marks -o sheet") == CommandResult {}
     expect read_file("sheet") == printed.stdout
   })
 }
 
-test "--only chooses sections" with scenarios {
+test "--text prints the working, and --only chooses sections" with scenarios {
   with_tool(() => {
-    printed = run_command("marks --only curves --only histogram").stdout
+    printed = run_command("marks --text --only curves --only histogram").stdout
     expect printed.starts_with("1. Find the heights of the bars\n")
     expect printed.contains("IQR") and not printed.contains("midpoints")
   })
@@ -53,4 +54,5 @@ test "a damaged table is worked or refused" (position: u16, new_byte: u8?) {
   if new_byte is some(byte) { input[index] = byte } else { input.truncate(index) }
   solved = problem.solve(input.utf8_lossy()) catch _ { return }
   expect sections.plain_text(solved, Section.all).contains("IQR = ")
+  expect sheet.svg(solved, Section.all).contains(">IQR<")
 }

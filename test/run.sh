@@ -21,7 +21,7 @@ expect_text() {
 printf 'median: 27.5\n10-19 3\n20-29 5\n30-39 ?\n' > marks
 expect_exit 0 "$PROGRAM" marks
 expect_text out 'x = 6'
-expect_exit 0 "$PROGRAM" --out saved < marks
+expect_exit 0 "$PROGRAM" --text --out saved < marks
 expect_text saved 'Median = 27.5'
 
 printf 'median: 27.4\n10-19 3\n20-29 5\n30-39 ?\n' > rounded

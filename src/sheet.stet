@@ -1,0 +1,55 @@
+// Puts the sections on one page, each with its figure on the left and its working on the right.
+import ./drawing { Drawing, Font, Pen, Spot }
+import ./problem { Problem }
+import ./sections { Section }
+import ./table_working
+import ./typeset
+
+// The page is as wide as A4 on its side, unless very long numbers need more.
+const page_width = 297.0
+const margin = 10.0
+const gutter = 8.0
+const min_working_width = 88.0
+const max_working_width = 125.0
+
+pub fn svg(solved: Problem, chosen: [Section]) -> Text {
+  title = solved.entry.title else "Grouped data"
+  title_font = Font { size: 6.5, is_bold: true }
+  var page = Drawing()
+  for index, line in typeset.wrapped(title, title_font, page_width - 2.0 * margin) {
+    page.write("title", Spot { x: margin, y: margin + 5.0 + 8.0 * F64(index) }, line, title_font)
+  }
+
+  var step_number = 1
+  for section in chosen {
+    top = page.height + 11.0
+    page.write("section", Spot { x: margin, y: top - 2.0 }, section.heading, Font {
+      size: 4.6,
+      is_bold: true,
+    })
+
+    page.line([Spot { x: margin, y: top }, Spot { x: page_width - margin, y: top }], Pen {
+      role: "rule",
+      color: "#9aa5b1",
+      width: 0.3,
+    })
+
+    figure = figure_for(section, solved)
+    left = margin + figure.width + gutter
+    steps = section.steps(solved)
+    width = (page_width - margin - left).clamp(min_working_width, max_working_width)
+    page.place(Spot { x: margin, y: top + 4.0 }, figure)
+    page.place(Spot { x: left, y: top + 4.0 }, typeset.working(steps, step_number, width))
+    step_number += steps.size
+  }
+
+  page.reach(Spot { x: page.width + margin, y: page.height + margin })
+  page.svg(title)
+}
+
+fn figure_for(section: Section, solved: Problem) -> Drawing {
+  match section {
+    :totals => typeset.table_of(table_working.columns(solved))
+    :histogram | :polygon | :curves => Drawing()
+  }
+}
