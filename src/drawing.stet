@@ -7,7 +7,12 @@ pub data Spot { x: F64, y: F64 }
 // `role` becomes the element's class, so that it can be found or restyled.
 pub data Pen { role: Text, color: Text, width: F64, is_dashed: Bool = false }
 
-pub type Anchor = start | middle | end
+// Which part of a text is at its position, and how much of the text is to the right of that.
+pub table Anchor | share_after: F64 {
+  start          | 1.0
+  middle         | 0.5
+  end            | 0.0
+}
 
 pub data Font { size: F64 = 3.5, color: Text = "#1f2933", is_bold: Bool = false }
 
@@ -79,13 +84,7 @@ pub fn Drawing.write(
   font: Font,
   anchor: Anchor = :start,
 ) {
-  share_after = match anchor {
-    :start => 1.0
-    :middle => 0.5
-    :end => 0.0
-  }
-
-  @reach(Spot { x: at.x + font.width_of(text) * share_after, y: at.y + font.size * 0.25 })
+  @reach(Spot { x: at.x + font.width_of(text) * anchor.share_after, y: at.y + font.size * 0.25 })
   weight = if font.is_bold { "bold" } else { "normal" }
   @parts.push("""
     <text class="{role}" x="{short(at.x)}" y="{short(at.y)}" font-size="{font.size}" font-weight="{weight}" fill="{font.color}" text-anchor="{anchor.name}">{text}</text>

@@ -2,7 +2,7 @@
 import ./fraction { Fraction, power_of_ten, whole }
 import ./numerals
 
-const small_squares = 5
+pub const small_squares = 5
 
 table Digit | value: Int {
   one       | 1

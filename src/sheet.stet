@@ -1,5 +1,6 @@
 // Puts the sections on one page, each with its figure on the left and its working on the right.
 import ./drawing { Drawing, Font, Pen, Spot }
+import ./graphs
 import ./problem { Problem }
 import ./sections { Section }
 import ./table_working
@@ -48,8 +49,10 @@ pub fn svg(solved: Problem, chosen: [Section]) -> Text {
 }
 
 fn figure_for(section: Section, solved: Problem) -> Drawing {
+  variable = solved.entry.variable else "Value"
   match section {
     :totals => typeset.table_of(table_working.columns(solved))
-    :histogram | :polygon | :curves => Drawing()
+    :histogram => graphs.histogram_of(solved.data, variable)
+    :polygon | :curves => Drawing()
   }
 }

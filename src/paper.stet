@@ -1,0 +1,191 @@
+// Squared paper with numbered axes, on which a graph is plotted in its own units.
+import ./distribution { Point }
+import ./drawing { Anchor, Drawing, Font, Pen, Spot, rectangle }
+import ./fraction { Fraction, whole }
+import ./numerals { exact }
+import ./scale { Scale, small_squares }
+import ./steps { Ink }
+import ./typeset
+
+const square = 10.0  // millimetres
+const caption_height = 7.0
+const number_font = Font { size: 3.0 }
+const tag_font = Font { size: 3.3, is_bold: true }
+
+pub data Axis { title: Text, scale: Scale }
+
+fn Axis.length(self) -> F64 { F64(@scale.squares) * square }
+
+fn Axis.numbers(self) -> List<Text> {
+  List.filled_by(@scale.squares + 1, i => exact(@scale.value_at(i)))
+}
+
+fn Axis.widest_number(self) -> F64 {
+  @numbers().map(text => number_font.width_of(text)).max() else panic("an axis has a start")
+}
+
+// A value that a construction lands on, to be written under the axis at `x`.
+data Tag { x: F64, text: Text, ink: Ink }
+
+fn Tag.half_width(self) -> F64 { tag_font.width_of(@text) / 2.0 + 1.5 }
+
+// `origin` is where the axes meet.
+pub type Paper { across: Axis, up: Axis, origin: Spot, tags: List<Tag>, pub drawing: Drawing }
+
+pub fn Paper.new(across: Axis, up: Axis) -> Paper {
+  left = max(up.widest_number() + 8.0, across.widest_number() / 2.0)
+  origin = Spot { x: left, y: caption_height + up.length() }
+  var paper = Paper { across, up, origin, tags: [], drawing: Drawing() }
+  paper.rule_lines(small_squares, Pen { role: "grid", color: "#cfe6ee", width: 0.1 })
+  paper.rule_lines(1, Pen { role: "grid", color: "#9cc7d6", width: 0.2 })
+  paper
+}
+
+fn Paper.far_corner(self) -> Spot { Spot { x: @origin.x + @across.length(), y: caption_height } }
+
+fn Paper.rule_lines(edit self, per_square: Int, pen: Pen) {
+  far = @far_corner()
+  for i in 0..=@across.scale.squares * per_square {
+    x = @origin.x + F64(i) * square / F64(per_square)
+    @drawing.line([Spot { x, y: @origin.y }, Spot { x, y: far.y }], pen)
+  }
+
+  for i in 0..=@up.scale.squares * per_square {
+    y = @origin.y - F64(i) * square / F64(per_square)
+    @drawing.line([Spot { x: @origin.x, y }, Spot { x: far.x, y }], pen)
+  }
+}
+
+// Where a point goes. It stays exact until it's a distance along the paper, so values that are
+// huge or very close together lose nothing.
+pub fn Paper.spot(self, point: Point) -> Spot {
+  Spot {
+    x: @origin.x + millimetres(@across.scale.position(point.x)),
+    y: @origin.y - millimetres(@up.scale.position(point.y)),
+  }
+}
+
+fn millimetres(squares: Fraction) -> F64 {
+  length =
+    squares.numerator.divide_to_float(squares.denominator) else panic("a point is on the paper")
+  length * square
+}
+
+pub fn Paper.join(edit self, points: [Point], pen: Pen) {
+  @drawing.line(points.map(point => @spot(point)), pen)
+}
+
+pub fn dashed(role: Str, ink: Ink) -> Pen {
+  Pen { role, color: ink.color, width: 0.4, is_dashed: true }
+}
+
+// Draws a dashed line from `point` down to the axis, and writes `text` under where it lands. These
+// have to be added from left to right.
+pub fn Paper.drop_from(edit self, point: Point, text: Str, ink: Ink) {
+  top = @spot(point)
+  foot = @spot(Point { x: point.x, y: whole(0) })
+  @drawing.line([top, foot], dashed("drop", ink))
+  @drawing.dot(top, 0.9, ink.color)
+  barbs = foot.y - 2.4
+  arrow = [foot, Spot { x: foot.x - 0.9, y: barbs }, Spot { x: foot.x + 0.9, y: barbs }]
+  @drawing.shape("arrow", arrow, ink.color)
+  @tags.push(Tag { x: foot.x, text, ink })
+}
+
+// Writes on a white patch, so that no line runs through the text.
+pub fn Paper.label(edit self, role: Str, at: Spot, text: Str, font: Font, anchor: Anchor) {
+  width = font.width_of(text)
+  right = at.x + width * anchor.share_after
+  patch = rectangle(
+    Spot { x: right - width - 0.3, y: at.y - font.size * 0.85 },
+    Spot { x: right + 0.3, y: at.y + font.size * 0.2 },
+  )
+  @drawing.shape("patch", patch, "white", 0.9)
+  @drawing.write(role, at, text, font, anchor)
+}
+
+// Adds the axes and their lettering, over whatever has been plotted.
+pub fn Paper.finish(take self) -> Drawing {
+  far = @far_corner()
+  corner = [Spot { x: @origin.x, y: far.y }, @origin, Spot { x: far.x, y: @origin.y }]
+  @drawing.line(corner, Pen { role: "axes", color: Ink.plain.color, width: 0.4 })
+  @write_tags()
+  @write_numbers()
+
+  var baseline = @drawing.height
+  for line in typeset.wrapped(@across.title, Font {}, @across.length()) {
+    baseline += 4.8
+    @drawing.write(
+      "axis",
+      Spot { x: (@origin.x + far.x) / 2.0, y: baseline },
+      line,
+      Font {},
+      :middle,
+    )
+  }
+
+  @drawing.write_upward("axis", Spot { x: 3.0, y: (@origin.y + far.y) / 2.0 }, @up.title, Font {})
+
+  caption = "Scale: 1 cm = {exact(@across.scale.unit.value())} across, "
+    + "1 cm = {exact(@up.scale.unit.value())} up"
+  @drawing.write("scale", Spot { x: @origin.x, y: 4.0 }, caption, number_font)
+  @drawing
+}
+
+fn Paper.write_numbers(edit self) {
+  // Long numbers don't fit under every line.
+  stride =
+    ((@across.widest_number() + 1.5) / square).ceil().to_int() else panic("a width is finite")
+  for i, text in @across.numbers() {
+    if i % stride != 0 { continue }
+    at = Spot { x: @origin.x + F64(i) * square, y: @origin.y + 4.4 }
+    @label("across", at, text, number_font, :middle)
+  }
+
+  for i, text in @up.numbers() {
+    at = Spot { x: @origin.x - 1.8, y: @origin.y - F64(i) * square + 1.0 }
+    @drawing.write("up", at, text, number_font, :end)
+  }
+}
+
+fn Paper.write_tags(edit self) {
+  centres = spread(@tags, @far_corner().x + 4.0)
+  y = @origin.y
+  for i, tag in @tags {
+    x = centres[i]
+    pen = Pen { role: "leader", color: tag.ink.color, width: 0.2 }
+    @drawing.line(
+      [Spot { x: tag.x, y }, Spot { x: tag.x, y: y + 5.5 }, Spot { x, y: y + 9.0 }],
+      pen,
+    )
+    font = Font { ..tag_font, color: tag.ink.color }
+    @drawing.write("tag", Spot { x, y: y + 12.3 }, tag.text, font, :middle)
+  }
+}
+
+// Returns a centre for each tag, near its own x, so that none overlap. They only pass `right` if
+// they can't all fit before it.
+fn spread(tags: [Tag], right: F64) -> List<F64> {
+  var centres = tags.map(tag => tag.x), limit = right
+  for i, tag in reverse tags {
+    centres[i] = min(centres[i], limit - tag.half_width())
+    limit = centres[i] - tag.half_width()
+  }
+
+  limit = 0.0
+  for i, tag in tags {
+    centres[i] = max(centres[i], limit + tag.half_width())
+    limit = centres[i] + tag.half_width()
+  }
+
+  centres
+}
+
+test "tags never overlap or leave the left edge" (places: List<u8>) {
+  tags = places.sorted().map(x => Tag { x: F64(x), text: "Mode = {x}", ink: :mode })
+  var edge = 0.0
+  for i, centre in spread(tags, 160.0) {
+    expect centre - tags[i].half_width() >= edge - 0.001
+    edge = centre + tags[i].half_width()
+  }
+}

@@ -1,0 +1,86 @@
+// Measures a finished SVG as a pupil would, knowing only the numbers that are printed on its axes.
+import ./drawing { Drawing, Spot }
+
+pub type Ruler { svg: Text }
+
+pub fn Ruler.new(graph: Drawing) -> Ruler { Ruler { svg: graph.svg("") } }
+
+fn Ruler.elements(self, role: Str) -> List<Str> {
+  @svg.lines().filter(line => line.contains(" class=\"{role}\""))
+}
+
+fn between(text: Str, start: Str, end: Str) -> Text {
+  rest = text.cut_text(start).1 else panic("no {start} in {text}")
+  rest.cut_text(end).0
+}
+
+// Reads "−2.5" or "98/3".
+pub fn float(text: Str) -> F64 {
+  if text.cut('/') is (top, some(bottom)) { return float(top) / float(bottom) }
+  text.replace("−", "-").to_float() else panic("not a number: {text}")
+}
+
+pub fn Ruler.texts(self, role: Str) -> List<Text> {
+  @elements(role).map(element => between(element, ">", "<"))
+}
+
+// Returns what a millimetre stands for on an axis, and the value where the axes meet.
+fn Ruler.scale_of(self, role: Str, attribute: Str) -> (F64, F64) {
+  values = @texts(role).map(text => float(text))
+  places = @elements(role).map(element => float(between(element, " {attribute}=\"", "\"")))
+  last = values.size - 1
+  ((values[last] - values[0]) / (places[last] - places[0]), values[0])
+}
+
+// The corners of each line or shape with this role, in millimetres.
+pub fn Ruler.spots(self, role: Str) -> List<List<Spot>> {
+  @elements(role).map(element => between(element, "points=\"", "\"").words().map(pair => {
+    (x, y) = pair.cut(',')
+    Spot { x: float(x), y: float(y else panic("a point has a comma")) }
+  }))
+}
+
+// The same, as they'd be read from the axes.
+pub fn Ruler.values(self, role: Str) -> List<List<Spot>> {
+  origin = @spots("axes")[0][1]
+  (x_step, x_start) = @scale_of("across", "x")
+  (y_step, y_start) = @scale_of("up", "y")
+  @spots(role).map(spots => spots.map(spot => Spot {
+    x: x_start + (spot.x - origin.x) * x_step,
+    y: y_start + (spot.y - origin.y) * y_step,
+  }))
+}
+
+// Whether two x values are within a five-hundredth of a millimetre on the paper.
+pub fn Ruler.is_near(self, a: F64, b: F64) -> Bool {
+  (a - b).abs() <= @scale_of("across", "x").0 / 500.0
+}
+
+// Whether a line passes within a five-hundredth of a millimetre of a spot.
+pub fn passes(line: [Spot], spot: Spot) -> Bool {
+  for i in 1..line.size {
+    (a, b) = (line[i - 1], line[i])
+    (dx, dy) = (b.x - a.x, b.y - a.y)
+    along = (((spot.x - a.x) * dx + (spot.y - a.y) * dy) / (dx * dx + dy * dy)).clamp(0.0, 1.0)
+    if (a.x + along * dx - spot.x).hypot(a.y + along * dy - spot.y) <= 0.002 { return true }
+  }
+
+  false
+}
+
+// Whether each dashed drop goes straight down to the axis, at the value that's printed for it.
+pub fn Ruler.drops_land_on_their_tags(self) -> Bool {
+  tags = @texts("tag")
+  drops = @values("drop")
+  tags.size == drops.size and List.filled_by(tags.size, i => i).all(i => {
+    [top, foot] = drops[i] else panic("a drop has two ends")
+    top.x == foot.x and foot.y == 0.0 and @is_near(foot.x, float(between(tags[i], "= ", " ")))
+  })
+}
+
+pub fn Ruler.is_on_grid(self, role: Str) -> Bool {
+  axes = @spots("axes")[0]
+  @spots(role).all(spots => spots.all(spot => {
+    axes[0].x <= spot.x <= axes[2].x and axes[0].y <= spot.y <= axes[2].y
+  }))
+}
