@@ -1,10 +1,12 @@
 // Draws the graphs, with their ruler constructions.
 import ./distribution { Distribution, Point }
-import ./drawing { Drawing, Pen, rectangle }
+import ./drawing { Drawing, Font, Pen, Spot, rectangle }
 import ./fraction { Fraction, whole }
-import ./graph_working { value_text }
+import ./graph_working { notation, value_text }
 import ./histogram { Bar, Histogram }
+import ./numerals { exact }
 import ./paper { Axis, Paper, dashed }
+import ./quartiles { Quartile }
 import ./scale
 
 // The most centimetres that a graph takes, so that it fits on half a page of squared paper.
@@ -12,6 +14,7 @@ const max_across = 16
 const max_up = 14
 
 const blue = "#1f5f9e"
+const orange = "#c96a00"
 
 fn across_axis(data: Distribution, title: Str, low: Fraction, high: Fraction) -> Axis {
   boundaries = data.rising_curve().map(point => point.x)
@@ -49,5 +52,47 @@ pub fn histogram_of(data: Distribution, variable: Str) -> Drawing {
     sheet.drop_from(mode.crossing, "Mode = {value_text(data, mode.crossing.x)}", :mode)
   }
 
+  sheet.finish()
+}
+
+// Joins the points with straight lines. A smooth curve would move the constructions off the values
+// that the arithmetic gives.
+fn plot(edit sheet: Paper, role: Str, points: [Point], color: Str) {
+  sheet.join(points, Pen { role, color, width: 0.55 })
+  for point in points { sheet.drawing.dot(sheet.spot(point), 0.7, color) }
+}
+
+pub fn polygon_of(data: Distribution, variable: Str) -> Drawing {
+  bars = Histogram(data)
+  points = bars.polygon()
+  across = across_axis(data, variable, points[0].x, points[points.size - 1].x)
+  var sheet = Paper(across, height_axis(bars))
+  for bar in bars.bars { draw_bar(edit sheet, bar, 0.13) }
+  plot(edit sheet, "polygon", points, blue)
+  sheet.finish()
+}
+
+pub fn curves_of(data: Distribution, variable: Str) -> Drawing {
+  across = across_axis(data, variable, data.first().lower, data.last().upper)
+  var sheet = Paper(across, up_axis("Cumulative frequency", fraction.from_count(data.total)))
+  plot(edit sheet, "falling", data.falling_curve(), orange)
+  plot(edit sheet, "rising", data.rising_curve(), blue)
+
+  for quartile in Quartile.all {
+    reading = quartiles.read_off(data, quartile)
+    written = notation(quartile)
+    start = Point { x: across.scale.value_at(0), y: reading.height }
+    corner = Point { x: reading.value, y: reading.height }
+    sheet.join([start, corner], dashed("level", written.ink))
+    sheet.drop_from(corner, "{written.symbol} = {value_text(data, reading.value)}", written.ink)
+
+    at = sheet.spot(start)
+    font = Font { size: 3.1, color: written.ink.color, is_bold: true }
+    height = "{written.height} = {exact(reading.height)}"
+    sheet.label("height", Spot { x: at.x + 1.5, y: at.y - 1.3 }, height, font, :start)
+  }
+
+  sheet.add_key("rising (less than)", blue)
+  sheet.add_key("falling (more than)", orange)
   sheet.finish()
 }

@@ -1,4 +1,4 @@
-import ./ruler { Ruler, passes }
+import ./ruler { Ruler, float, passes }
 import ./samples { Sample, table_of }
 
 test "a histogram says its scale, and what its heights are" {
@@ -30,5 +30,54 @@ test "the mode's lines join corners of bars, and cross above the printed value" 
   expect diagonals.all(line => line.all(end => corners.has(end)))
   for i, drop in drawn.spots("drop") {
     expect passes(diagonals[2 * i], drop[0]) and passes(diagonals[2 * i + 1], drop[0])
+  }
+}
+
+test "the polygon joins the middles of the bars' tops, and is closed" (sample: Sample) {
+  drawn = Ruler(polygon_of(sample.data(), ""))
+  points = drawn.values("polygon")[0]
+  expect points.size == sample.classes.size + 2 and drawn.is_on_grid("polygon")
+  expect points[0].y == 0.0 and points[points.size - 1].y == 0.0
+  for i, bar in drawn.values("bar") {
+    expect drawn.is_near(points[i + 1].x, (bar[0].x + bar[2].x) / 2.0)
+    expect points[i + 1].y == bar[2].y
+  }
+}
+
+test "the curves go through the running totals" (sample: Sample) {
+  drawn = Ruler(curves_of(sample.data(), ""))
+  expect drawn.is_on_grid("rising") and drawn.is_on_grid("falling")
+  rising = drawn.values("rising")[0]
+  falling = drawn.values("falling")[0]
+  for i in 0..=sample.classes.size {
+    expect drawn.is_near(rising[i].x, F64(sample.boundary(i))) and falling[i].x == rising[i].x
+    expect (rising[i].y - F64(sample.classes[..i].sum(class => class.1))).abs() < 0.01
+    expect (falling[i].y - F64(sample.classes[i..].sum(class => class.1))).abs() < 0.01
+  }
+}
+
+test "each quartile's lines turn on the curve, and land on the printed value" (sample: Sample) {
+  drawn = Ruler(curves_of(sample.data(), ""))
+  total = F64(sample.classes.sum(class => class.1))
+  drops = drawn.spots("drop")
+  expect drops.size == 3 and drawn.drops_land_on_their_tags()
+  for i, level in drawn.spots("level") {
+    height = total * F64(i + 1) / 4.0
+    expect float(drawn.texts("height")[i].cut_last(' ').1 else "") == height
+    expect (drawn.values("level")[i][0].y - height).abs() < 0.01
+    expect level[0].y == level[1].y and level[1] == drops[i][0]
+    expect passes(drawn.spots("rising")[0], level[1])
+  }
+
+  expect passes(drawn.spots("falling")[0], drops[1][0])
+}
+
+test "values that floats can't tell apart are still drawn in the right places" {
+  prefix = "1" + "0".repeat(30)
+  far = Ruler(curves_of(table_of("{prefix}0-{prefix}4 3; {prefix}4-{prefix}8 4"), ""))
+  near = Ruler(curves_of(table_of("0-4 3; 4-8 4"), ""))
+  for i in 0..3 {
+    far_x = far.spots("drop")[i][0].x - far.spots("axes")[0][0].x
+    expect (far_x - (near.spots("drop")[i][0].x - near.spots("axes")[0][0].x)).abs() < 0.002
   }
 }

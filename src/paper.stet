@@ -30,12 +30,19 @@ data Tag { x: F64, text: Text, ink: Ink }
 fn Tag.half_width(self) -> F64 { tag_font.width_of(@text) / 2.0 + 1.5 }
 
 // `origin` is where the axes meet.
-pub type Paper { across: Axis, up: Axis, origin: Spot, tags: List<Tag>, pub drawing: Drawing }
+pub type Paper {
+  across: Axis,
+  up: Axis,
+  origin: Spot,
+  tags: List<Tag> = [],
+  keys: List<(Text, Text)> = [],
+  pub drawing: Drawing,
+}
 
 pub fn Paper.new(across: Axis, up: Axis) -> Paper {
   left = max(up.widest_number() + 8.0, across.widest_number() / 2.0)
   origin = Spot { x: left, y: caption_height + up.length() }
-  var paper = Paper { across, up, origin, tags: [], drawing: Drawing() }
+  var paper = Paper { across, up, origin, drawing: Drawing() }
   paper.rule_lines(small_squares, Pen { role: "grid", color: "#cfe6ee", width: 0.1 })
   paper.rule_lines(1, Pen { role: "grid", color: "#9cc7d6", width: 0.2 })
   paper
@@ -104,6 +111,9 @@ pub fn Paper.label(edit self, role: Str, at: Spot, text: Str, font: Font, anchor
   @drawing.write(role, at, text, font, anchor)
 }
 
+// Adds a line to the key under the graph.
+pub fn Paper.add_key(edit self, name: Str, color: Str) { @keys.push((name, color)) }
+
 // Adds the axes and their lettering, over whatever has been plotted.
 pub fn Paper.finish(take self) -> Drawing {
   far = @far_corner()
@@ -129,7 +139,18 @@ pub fn Paper.finish(take self) -> Drawing {
   caption = "Scale: 1 cm = {exact(@across.scale.unit.value())} across, "
     + "1 cm = {exact(@up.scale.unit.value())} up"
   @drawing.write("scale", Spot { x: @origin.x, y: 4.0 }, caption, number_font)
+  @write_keys(baseline + 6.0)
   @drawing
+}
+
+fn Paper.write_keys(edit self, baseline: F64) {
+  var x = @origin.x
+  for (name, color) in @keys {
+    y = baseline - 1.0
+    @drawing.line([Spot { x, y }, Spot { x: x + 7.0, y }], Pen { role: "key", color, width: 0.55 })
+    @drawing.write("key", Spot { x: x + 8.5, y: baseline }, name, number_font)
+    x += number_font.width_of(name) + 14.0
+  }
 }
 
 fn Paper.write_numbers(edit self) {

@@ -53,6 +53,7 @@ fn figure_for(section: Section, solved: Problem) -> Drawing {
   match section {
     :totals => typeset.table_of(table_working.columns(solved))
     :histogram => graphs.histogram_of(solved.data, variable)
-    :polygon | :curves => Drawing()
+    :polygon => graphs.polygon_of(solved.data, variable)
+    :curves => graphs.curves_of(solved.data, variable)
   }
 }
