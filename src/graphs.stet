@@ -6,7 +6,7 @@ import ./graph_working { notation, value_text }
 import ./histogram { Bar, Histogram }
 import ./numerals { exact }
 import ./paper { Axis, Paper, dashed }
-import ./quartiles { Quartile }
+import ./quartiles { Quartile, Reading }
 import ./scale
 
 // The most centimetres that a graph takes, so that it fits on half a page of squared paper.
@@ -78,21 +78,36 @@ pub fn curves_of(data: Distribution, variable: Str) -> Drawing {
   plot(edit sheet, "falling", data.falling_curve(), orange)
   plot(edit sheet, "rising", data.rising_curve(), blue)
 
-  for quartile in Quartile.all {
-    reading = quartiles.read_off(data, quartile)
-    written = notation(quartile)
+  readings = Quartile.all.map(quartile => quartiles.read_off(data, quartile))
+  for reading in readings {
+    written = notation(reading.quartile)
     start = Point { x: across.scale.value_at(0), y: reading.height }
-    corner = Point { x: reading.value, y: reading.height }
-    sheet.join([start, corner], dashed("level", written.ink))
-    sheet.drop_from(corner, "{written.symbol} = {value_text(data, reading.value)}", written.ink)
-
-    at = sheet.spot(start)
-    font = Font { size: 3.1, color: written.ink.color, is_bold: true }
-    height = "{written.height} = {exact(reading.height)}"
-    sheet.label("height", Spot { x: at.x + 1.5, y: at.y - 1.3 }, height, font, :start)
+    sheet.join([start, reading.point()], dashed("level", written.ink))
+    tag = "{written.symbol} = {value_text(data, reading.value)}"
+    sheet.drop_from(reading.point(), tag, written.ink)
   }
+
+  last_drop = sheet.spot(readings[readings.size - 1].point()).x
+  for reading in readings { label_height(edit sheet, reading, last_drop) }
 
   sheet.add_key("rising (less than)", blue)
   sheet.add_key("falling (more than)", orange)
   sheet.finish()
+}
+
+// Writes a construction's height above its level line, or if that's too short, clear of all the
+// drops.
+fn label_height(edit sheet: Paper, reading: Reading, last_drop: F64) {
+  written = notation(reading.quartile)
+  text = "{written.height} = {exact(reading.height)}"
+  font = Font { size: 3.1, color: written.ink.color, is_bold: true }
+  corner = sheet.spot(reading.point())
+  left = sheet.origin.x + 1.5
+  at = if left + font.width_of(text) < corner.x {
+    Spot { x: left, y: corner.y - 1.3 }
+  } else {
+    Spot { x: last_drop + 2.5, y: corner.y + 1.0 }
+  }
+
+  sheet.label("height", at, text, font, :start)
 }

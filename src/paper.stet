@@ -33,7 +33,7 @@ fn Tag.half_width(self) -> F64 { tag_font.width_of(@text) / 2.0 + 1.5 }
 pub type Paper {
   across: Axis,
   up: Axis,
-  origin: Spot,
+  pub readonly origin: Spot,
   tags: List<Tag> = [],
   keys: List<(Text, Text)> = [],
   pub drawing: Drawing,
@@ -154,18 +154,22 @@ fn Paper.write_keys(edit self, baseline: F64) {
 }
 
 fn Paper.write_numbers(edit self) {
+  tick = Pen { role: "tick", color: Ink.plain.color, width: 0.3 }
+
   // Long numbers don't fit under every line.
   stride =
     ((@across.widest_number() + 1.5) / square).ceil().to_int() else panic("a width is finite")
   for i, text in @across.numbers() {
     if i % stride != 0 { continue }
-    at = Spot { x: @origin.x + F64(i) * square, y: @origin.y + 4.4 }
-    @label("across", at, text, number_font, :middle)
+    x = @origin.x + F64(i) * square
+    @drawing.line([Spot { x, y: @origin.y }, Spot { x, y: @origin.y + 1.2 }], tick)
+    @label("across", Spot { x, y: @origin.y + 4.4 }, text, number_font, :middle)
   }
 
   for i, text in @up.numbers() {
-    at = Spot { x: @origin.x - 1.8, y: @origin.y - F64(i) * square + 1.0 }
-    @drawing.write("up", at, text, number_font, :end)
+    y = @origin.y - F64(i) * square
+    @drawing.line([Spot { x: @origin.x - 1.2, y }, Spot { x: @origin.x, y }], tick)
+    @drawing.write("up", Spot { x: @origin.x - 1.8, y: y + 1.0 }, text, number_font, :end)
   }
 }
 
@@ -187,19 +191,37 @@ fn Paper.write_tags(edit self) {
 // Returns a centre for each tag, near its own x, so that none overlap. They only pass `right` if
 // they can't all fit before it.
 fn spread(tags: [Tag], right: F64) -> List<F64> {
-  var centres = tags.map(tag => tag.x), limit = right
+  // Halfway between pushing every tag left and pushing every tag right, a crowd stays centred.
+  wanted = tags.map(tag => tag.x)
+  leftward = pushed_left(tags, wanted, F64.infinity())
+  rightward = pushed_right(tags, wanted, -F64.infinity())
+  centred = List.filled_by(tags.size, i => (leftward[i] + rightward[i]) / 2.0)
+  pushed_right(tags, pushed_left(tags, centred, right), 0.0)
+}
+
+fn pushed_left(tags: [Tag], take centres: List<F64>, right: F64) -> List<F64> {
+  var limit = right
   for i, tag in reverse tags {
     centres[i] = min(centres[i], limit - tag.half_width())
     limit = centres[i] - tag.half_width()
   }
 
-  limit = 0.0
+  centres
+}
+
+fn pushed_right(tags: [Tag], take centres: List<F64>, left: F64) -> List<F64> {
+  var limit = left
   for i, tag in tags {
     centres[i] = max(centres[i], limit + tag.half_width())
     limit = centres[i] + tag.half_width()
   }
 
   centres
+}
+
+test "a crowd of tags is centred under its constructions" {
+  centres = spread([79.0, 80.0, 81.0].map(x => Tag { x, text: "Mode", ink: :mode }), 160.0)
+  expect (centres[1] - 80.0).abs() < 0.001
 }
 
 test "tags never overlap or leave the left edge" (places: List<u8>) {

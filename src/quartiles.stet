@@ -1,5 +1,5 @@
 // Reads the median and the quartiles from the rising curve.
-import ./distribution { Class, Distribution }
+import ./distribution { Class, Distribution, Point }
 import ./fraction { Fraction, whole }
 
 pub table Quartile | quarters: Int {
@@ -10,6 +10,8 @@ pub table Quartile | quarters: Int {
 
 // The ruler goes across at `height`, meets the curve inside `class`, and comes down at `value`.
 pub data Reading { quartile: Quartile, height: Fraction, class: Class, value: Fraction }
+
+pub fn Reading.point(self) -> Point { Point { x: @value, y: @height } }
 
 // If the curve is level at that height, this is the first point that the ruler meets.
 pub fn read_off(data: Distribution, quartile: Quartile) -> Reading {
