@@ -1,5 +1,5 @@
 // The arithmetic that goes beside each graph.
-import ./distribution { Distribution }
+import ./distribution { Distribution, Point }
 import ./fraction { Fraction }
 import ./histogram { Histogram, Mode }
 import ./numerals { exact, range, with_estimate }
@@ -105,27 +105,27 @@ fn mode_step(data: Distribution, mode: Mode, index: Int, count: Int) -> Step {
 }
 
 pub fn polygon_steps(data: Distribution) -> List<Step> {
+  points = Histogram(data).polygon()
   var midpoints: List<Line> = [:prose("Plot the height of each bar at the middle of its class.")]
-  for class in data.classes {
-    sum = "{operand(class.lower)} + {operand(class.upper)}"
-    midpoints.push(equals("({sum}) ÷ 2", exact(class.midpoint())))
+  for i, class in data.classes {
+    midpoints.push(plotting("({operand(class.lower)} + {operand(class.upper)}) ÷ 2", points[i + 1]))
   }
 
-  points = Histogram(data).polygon()
   first = data.first()
   last = data.last()
   ends: List<Line> = [
     :prose("Add an empty class at each end, as wide as its neighbour, and join up the points."),
-    equals("{operand(first.midpoint())} − {operand(first.width())}", exact(points[0].x)),
-    equals(
-      "{operand(last.midpoint())} + {operand(last.width())}",
-      exact(points[points.size - 1].x),
-    ),
+    plotting("{operand(first.midpoint())} − {operand(first.width())}", points[0]),
+    plotting("{operand(last.midpoint())} + {operand(last.width())}", points[points.size - 1]),
   ]
   [
     Step { heading: "Find the midpoints", lines: midpoints },
     Step { heading: "Close the polygon", lines: ends },
   ]
+}
+
+fn plotting(formula: Str, point: Point) -> Line {
+  equals(formula, "{exact(point.x)}, so plot ({exact(point.x)}, {exact(point.y)})")
 }
 
 pub fn curve_steps(data: Distribution) -> List<Step> {

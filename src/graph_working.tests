@@ -17,7 +17,14 @@ test "the heights and the mode are worked in full" {
 
 expect histogram_steps(table_of("0-5 2; 5-10 2"))[1].plain_text(2).contains("there is no mode")
 expect histogram_steps(table_of("0-5 2; 5-10 0; 10-15 2"))[2].heading == "Construct mode 2 of 2"
-expect polygon_steps(table_of(unequal))[1].plain_text(2).ends_with("5 − 10 = −5\n   25 + 20 = 45\n")
+
+expect polygon_steps(table_of(unequal))[1]
+  .plain_text(2)
+  .ends_with("5 − 10 = −5, so plot (−5, 0)\n   25 + 20 = 45, so plot (45, 0)\n")
+
+expect polygon_steps(table_of(unequal))[0]
+  .plain_text(1)
+  .contains("(10 + 15) ÷ 2 = 12.5, so plot (12.5, 3)")
 
 test "a quartile is worked in full" {
   expect curve_steps(table_of(unequal))[1].plain_text(2) == """

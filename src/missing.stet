@@ -28,6 +28,18 @@ pub fn Equation.twice_height(self) -> Linear {
   }
 }
 
+// Collects the equation's terms into `a × x = b`, and returns a and b. a is never negative.
+pub fn Equation.collected(self) -> (Fraction, Fraction) {
+  height = @twice_height()
+  (more, fewer) = if @total.unknown.is_below(height.unknown) {
+    (height, @total)
+  } else {
+    (@total, height)
+  }
+
+  (more.unknown.minus(fewer.unknown), fewer.known.minus(more.known))
+}
+
 pub data Solved { equation: Equation, count: Nat, data: Distribution }
 
 // Fills in the one count that's none.
@@ -82,9 +94,7 @@ fn sum_of(counts: [Nat?]) -> Linear {
 }
 
 fn Equation.root(self) -> Fraction {
-  right = @twice_height()
-  slope = @total.unknown.minus(right.unknown)
-  difference = right.known.minus(@total.known)
+  (slope, difference) = @collected()
 
   // x cancels out if the median is the midpoint of the class whose count is missing.
   if slope.is_zero() {

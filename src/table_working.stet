@@ -41,27 +41,26 @@ fn missing_step(solved: Problem, equation: Equation) -> Step {
   index = solved.entry.rows.find_where(row => row.count is none) else panic("a count is missing")
   total = written(equation.total)
   height = "{written(equation.before)} + {operand(equation.share)} × {written(equation.within)}"
-  Step {
-    heading: "Find the missing count",
-    ink: :median,
-    lines: [
-      :prose(
-        "Call it x, so the total is {total}. The median, {exact(median)}, is in the class "
-          + "{range(class.lower, class.upper)}, and the share of that class below it is:"
-      ),
-      :equation(
-        [:run("share")],
-        [
-          :over("{operand(median)} − {operand(class.lower)}", operand(class.width())),
-          :run("= {exact(equation.share)}"),
-        ],
-      ),
-      :prose("Half of the total lies below the median: the earlier classes, and that share."),
-      :equation([:over(total, "2")], [:run(height)]),
-      equals(total, written(equation.twice_height())),
-      :answer("x", "{solved.data.classes[index].count}"),
-    ],
-  }
+  var lines: List<Line> = [
+    :prose(
+      "Call it x, so the total is {total}. The median, {exact(median)}, is in the class "
+        + "{range(class.lower, class.upper)}, and the share of that class below it is:"
+    ),
+    :equation(
+      [:run("share")],
+      [
+        :over("{operand(median)} − {operand(class.lower)}", operand(class.width())),
+        :run("= {exact(equation.share)}"),
+      ],
+    ),
+    :prose("Half of the total lies below the median: the earlier classes, and that share."),
+    :equation([:over(total, "2")], [:run(height)]),
+    equals(total, written(equation.twice_height())),
+  ]
+  (slope, difference) = equation.collected()
+  if slope != whole(1) { lines.push(equals("{operand(slope)}x", exact(difference))) }
+  lines.push(:answer("x", "{solved.data.classes[index].count}"))
+  Step { heading: "Find the missing count", ink: :median, lines }
 }
 
 // Writes "12", "x" or "12 + 2x".

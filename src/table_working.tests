@@ -26,7 +26,7 @@ test "x may be on both sides" {
   below = steps_for(solving("median: 14; 0-10 ?; 10-20 5; 20-30 2"))[1].plain_text(2)
   expect below.ends_with("(7 + x) ÷ 2 = x + 0.4 × 5\n   7 + x = 4 + 2x\n   x = 3\n")
   within = steps_for(solving("median: 14; 0-10 3; 10-20 ?; 20-30 2"))[1].plain_text(2)
-  expect within.ends_with("(5 + x) ÷ 2 = 3 + 0.4 × x\n   5 + x = 6 + 0.8x\n   x = 5\n")
+  expect within.ends_with("(5 + x) ÷ 2 = 3 + 0.4 × x\n   5 + x = 6 + 0.8x\n   0.2x = 1\n   x = 5\n")
 }
 
 test "the finished table" {
