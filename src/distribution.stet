@@ -20,7 +20,11 @@ pub fn Class.frequency(self) -> Fraction { fraction.from_count(@count) }
 pub fn Class.rise_from(self) -> Fraction { fraction.from_count(@before) }
 pub fn Class.rise_to(self) -> Fraction { fraction.from_count(@before.add(@count)) }
 
-pub type Distribution { pub readonly classes: List<Class>, pub readonly total: Nat }
+pub type Distribution {
+  pub readonly classes: List<Class>,
+  pub readonly total: Nat,
+  pub readonly narrowest_width: Fraction,
+}
 
 pub fn Distribution.new(boundaries: Boundaries, counts: [Nat]) -> Distribution {
   require counts.size + 1 == boundaries.values.size
@@ -41,15 +45,12 @@ pub fn Distribution.new(boundaries: Boundaries, counts: [Nat]) -> Distribution {
     fail Refusal { message: "every count is 0, so there's nothing to draw" }
   }
 
-  Distribution { classes, total }
+  narrowest_width = fraction.smallest(classes.map(class => class.width()))
+  Distribution { classes, total, narrowest_width }
 }
 
 pub fn Distribution.first(self) -> read Class { @classes[0] }
 pub fn Distribution.last(self) -> read Class { @classes[@classes.size - 1] }
-
-pub fn Distribution.narrowest_width(self) -> Fraction {
-  fraction.smallest(@classes.map(class => class.width()))
-}
 
 // The "less than" curve: how many values lie below each boundary.
 pub fn Distribution.rising_curve(self) -> List<Point> {

@@ -24,7 +24,7 @@ pub fn notation(quartile: Quartile) -> Notation {
 
 // Writes a result the same way in the working and on the graph.
 pub fn value_text(data: Distribution, value: Fraction) -> Text {
-  with_estimate(value, data.narrowest_width())
+  with_estimate(value, data.narrowest_width)
 }
 
 pub fn histogram_steps(data: Distribution) -> List<Step> {
@@ -68,8 +68,7 @@ fn heights_step(data: Distribution, bars: Histogram) -> Step {
 
 fn mode_step(data: Distribution, mode: Mode, index: Int, count: Int) -> Step {
   peak = mode.peak
-  is_merged = not data.classes.any(class => class.lower == peak.left and class.upper == peak.right)
-  subject = if is_merged {
+  subject = if mode.bar_count > 1 {
     "Bars of the same height make one tallest bar,"
   } else if count > 1 {
     "One of the tallest bars is"

@@ -16,6 +16,11 @@ test "the heights and the mode are worked in full" {
 }
 
 expect histogram_steps(table_of("0-5 2; 5-10 2"))[1].plain_text(2).contains("there is no mode")
+
+expect histogram_steps(table_of("0-5 2; 5-10 2; 10-15 1"))[1]
+  .plain_text(2)
+  .contains("one tallest bar, 0–10.")
+
 expect histogram_steps(table_of("0-5 2; 5-10 0; 10-15 2"))[2].heading == "Construct mode 2 of 2"
 
 expect polygon_steps(table_of(unequal))[1]

@@ -42,14 +42,16 @@ pub fn Histogram.polygon(self) -> List<Point> {
 
 // Two lines cross `peak`, from each top corner to the top of the neighbour on the other side.
 // `before` and `after` are the heights of those neighbours, and the mode is `crossing.x`.
-pub data Mode { peak: Bar, before: Fraction, after: Fraction, crossing: Point }
+// The peak is made of `bar_count` bars.
+pub data Mode { peak: Bar, bar_count: Int, before: Fraction, after: Fraction, crossing: Point }
 
 // Returns a mode for each tallest bar. Neighbours that tie count as one wide bar, and if all the
 // bars tie there's no mode.
 pub fn Histogram.modes(self) -> List<Mode> {
-  var steps = List<Bar>()
+  var steps = List<Bar>(), bar_counts = List<Int>()
   for run in @bars.chunks_by(bar => bar.height) {
     steps.push(Bar { ..run[0], right: run[run.size - 1].right })
+    bar_counts.push(run.size)
   }
 
   if steps.size == 1 and @bars.size > 1 { return [] }
@@ -60,7 +62,13 @@ pub fn Histogram.modes(self) -> List<Mode> {
     if peak.height != tallest { continue }
     before = if i > 0 { steps[i - 1].height } else { whole(0) }
     after = if i + 1 < steps.size { steps[i + 1].height } else { whole(0) }
-    modes.push(Mode { peak, before, after, crossing: crossing(peak, before, after) })
+    modes.push(Mode {
+      peak,
+      bar_count: bar_counts[i],
+      before,
+      after,
+      crossing: crossing(peak, before, after),
+    })
   }
 
   modes

@@ -45,7 +45,7 @@ fn is_on_line(point: Point, from: Point, to: Point) -> Bool {
 
 test "a mode is inside a tallest bar, where both lines pass" (sample: Sample) {
   histogram = Histogram(sample.data())
-  for Mode { peak, before, after, crossing } in histogram.modes() {
+  for Mode { peak, before, after, crossing, .. } in histogram.modes() {
     expect histogram.bars.all(bar => not peak.height.is_below(bar.height))
     expect peak.left.is_below(crossing.x) and crossing.x.is_below(peak.right)
     top = peak.height

@@ -31,13 +31,11 @@ pub fn Equation.twice_height(self) -> Linear {
 // Collects the equation's terms into `a × x = b`, and returns a and b. a is never negative.
 pub fn Equation.collected(self) -> (Fraction, Fraction) {
   height = @twice_height()
-  (more, fewer) = if @total.unknown.is_below(height.unknown) {
-    (height, @total)
-  } else {
-    (@total, height)
+  if @total.unknown.is_below(height.unknown) {
+    return (height.unknown.minus(@total.unknown), @total.known.minus(height.known))
   }
 
-  (more.unknown.minus(fewer.unknown), fewer.known.minus(more.known))
+  (@total.unknown.minus(height.unknown), height.known.minus(@total.known))
 }
 
 pub data Solved { equation: Equation, count: Nat, data: Distribution }
