@@ -10,6 +10,9 @@ pub data Point { x: Fraction, y: Fraction }
 // `before` is the total count of the classes below this one.
 pub data Class { lower: Fraction, upper: Fraction, count: Nat, before: Nat }
 
+// The running total at the end of this class, for claims.
+pub spec fn Class.after(self) -> Int { @before.value() + @count.value() }
+
 pub fn Class.width(self) -> Fraction { @upper.minus(@lower) }
 
 pub fn Class.midpoint(self) -> Fraction { @lower.plus(@upper).half() }
@@ -25,12 +28,37 @@ pub type Distribution {
   pub readonly total: Nat,
   pub readonly narrowest_width: Fraction,
 }
+  claim @total.value() > 0
+  // Each class ends where the next begins, and carries its running total on to it.
+  claim @classes.size > 0 and @classes[0].before.value() == 0
+  claim every i in 1..@classes.size {
+    @classes[i].lower == @classes[i - 1].upper
+      and @classes[i].before.value() == @classes[i - 1].after()
+  }
+  claim @classes.size > 0 and @classes[@classes.size - 1].after() == @total.value()
+  claim every class in @classes { class.lower.is_below(class.upper) }
 
 pub fn Distribution.new(boundaries: Boundaries, counts: [Nat]) -> Distribution {
   require counts.size + 1 == boundaries.values.size
+  claim if succeeds {
+    result.classes.size == counts.size and every i, class in result.classes {
+      class.count == counts[i]
+        and class.lower == boundaries.values[i]
+        and class.upper == boundaries.values[i + 1]
+    }
+  }
 
   var classes = List<Class>(), total = Nat.zero()
   for i, count in counts {
+    invariant classes.size == i
+    invariant total.value() == if i == 0 { 0 } else { classes[i - 1].after() }
+    invariant every j, class in classes {
+      class.count == counts[j]
+        and class.lower == boundaries.values[j]
+        and class.upper == boundaries.values[j + 1]
+        and class.before.value() == if j == 0 { 0 } else { classes[j - 1].after() }
+    }
+
     classes.push(Class {
       lower: boundaries.values[i],
       upper: boundaries.values[i + 1],

@@ -1,6 +1,7 @@
 // The bars of the histogram, the frequency polygon that joins their tops, and the mode.
 import ./distribution { Class, Distribution, Point }
 import ./fraction { Fraction, whole }
+import ./rational { Rational, exactly, integer }
 
 pub data Bar { left: Fraction, right: Fraction, height: Fraction }
 
@@ -10,17 +11,41 @@ pub data Histogram {
   bars: List<Bar>,
   // Whether a height is a frequency density. If the classes are equally wide, it's just the count.
   shows_density: Bool,
+  area_per_count: Fraction,
+}
+
+// Whether the bar stands on the class, and height × width = count × `area_per_count`.
+spec fn shows(bar: Bar, class: Class, area_per_count: Fraction) -> Bool {
+  area = exactly(bar.height).times(exactly(class.upper).minus(exactly(class.lower)))
+  bar.left == class.lower
+    and bar.right == class.upper
+    and area.equals(integer(class.count.value()).times(exactly(area_per_count)))
 }
 
 pub fn Histogram.new(data: Distribution) -> Histogram {
+  claim result.bars.size == data.classes.size and result.area_per_count.top() > 0
+  claim every i, bar in result.bars { shows(bar, data.classes[i], result.area_per_count) }
+
   first_width = data.first().width()
   shows_density = data.classes.any(class => class.width() != first_width)
   area_per_count = if shows_density { whole(1) } else { first_width }
-  Histogram { bars: data.classes.map(class => bar_for(class, area_per_count)), shows_density }
+  bars = data.classes.map(class => bar_for(class, area_per_count))
+  Histogram { bars, shows_density, area_per_count }
 }
 
 fn bar_for(class: Class, area_per_count: Fraction) -> Bar {
-  height = class.frequency().times(area_per_count).over(class.width())
+  claim shows(result, class, area_per_count)
+
+  area = class.frequency().times(area_per_count)
+  width = class.width()
+  height = area.over(width)
+  proof {
+    spec span = exactly(class.upper).minus(exactly(class.lower))
+    spec wanted = integer(class.count.value()).times(exactly(area_per_count))
+    rational.over_follows(height, area, wanted, width, span)
+    rational.division_undone(exactly(height), wanted, span)
+  }
+
   Bar { left: class.lower, right: class.upper, height }
 }
 
