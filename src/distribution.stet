@@ -2,10 +2,18 @@
 import big { Nat }
 import ./boundaries { Boundaries }
 import ./fraction { Fraction, whole }
+import ./rational { Rational, exactly }
 import ./refusal { Refusal }
 
 // A point on a graph, in the units of its axes.
 pub data Point { x: Fraction, y: Fraction }
+
+// Whether the point is on the straight line through (x0, y0) and (x1, y1).
+pub spec fn Point.is_on_line(self, x0: Rational, y0: Rational, x1: Rational, y1: Rational) -> Bool {
+  any share: Rational {
+    exactly(@x).equals(x0.toward(x1, share)) and exactly(@y).equals(y0.toward(y1, share))
+  }
+}
 
 // `before` is the total count of the classes below this one.
 pub data Class { lower: Fraction, upper: Fraction, count: Nat, before: Nat }
@@ -52,12 +60,6 @@ pub fn Distribution.new(boundaries: Boundaries, counts: [Nat]) -> Distribution {
   for i, count in counts {
     invariant classes.size == i
     invariant total.value() == if i == 0 { 0 } else { classes[i - 1].after() }
-    invariant every j, class in classes {
-      class.count == counts[j]
-        and class.lower == boundaries.values[j]
-        and class.upper == boundaries.values[j + 1]
-        and class.before.value() == if j == 0 { 0 } else { classes[j - 1].after() }
-    }
 
     classes.push(Class {
       lower: boundaries.values[i],

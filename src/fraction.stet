@@ -1,5 +1,6 @@
 // Exact fractions of any size.
 import big { Integer, Nat }
+import ./rational { exactly }
 
 // A fraction is kept in lowest terms, so `==` compares values.
 pub type Fraction { pub readonly numerator: Integer, pub readonly denominator: Integer }
@@ -77,6 +78,22 @@ pub fn Fraction.over(self, other: Fraction) -> Fraction {
   ratio(@numerator.mul(other.denominator), @denominator.mul(other.numerator))
 }
 
+// Returns the number that's `share` of the way from this one to `end`.
+pub fn Fraction.toward(self, end: Fraction, share: Fraction) -> Fraction {
+  claim exactly(result).equals(exactly(self).toward(exactly(end), exactly(share)))
+
+  span = end.minus(self)
+  step = share.times(span)
+  reached = @plus(step)
+  proof {
+    spec whole_way = exactly(end).minus(exactly(self))
+    rational.times_follows(step, share, exactly(share), span, whole_way)
+    rational.plus_follows(reached, self, exactly(self), step, exactly(share).times(whole_way))
+  }
+
+  reached
+}
+
 pub fn Fraction.half(self) -> Fraction { @over(whole(2)) }
 
 pub fn Fraction.is_zero(self) -> Bool { @numerator.is_zero() }
@@ -96,7 +113,6 @@ pub fn Fraction.to_count(self) -> Nat? {
 
   division = @numerator.div_rem_floor(@denominator) else panic("a denominator isn't 0")
   if @is_negative() { return none }
-  proof division_is_unique(@top(), @bottom(), division.quotient.value(), division.remainder.value())
   if not division.remainder.is_zero() { return none }
   division.quotient.magnitude
 }

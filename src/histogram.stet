@@ -70,9 +70,23 @@ pub fn Histogram.polygon(self) -> List<Point> {
 // The peak is made of `bar_count` bars.
 pub data Mode { peak: Bar, bar_count: Int, before: Fraction, after: Fraction, crossing: Point }
 
+spec fn is_on_both_lines(point: Point, peak: Bar, before: Fraction, after: Fraction) -> Bool {
+  point.is_on_line(exactly(peak.left), exactly(before), exactly(peak.right), exactly(peak.height))
+    and point.is_on_line(
+      exactly(peak.left),
+      exactly(peak.height),
+      exactly(peak.right),
+      exactly(after),
+    )
+}
+
 // Returns a mode for each tallest bar. Neighbours that tie count as one wide bar, and if all the
 // bars tie there's no mode.
 pub fn Histogram.modes(self) -> List<Mode> {
+  claim every mode in result {
+    is_on_both_lines(mode.crossing, mode.peak, mode.before, mode.after)
+  }
+
   var steps = List<Bar>(), bar_counts = List<Int>()
   for run in @bars.chunks_by(bar => bar.height) {
     steps.push(Bar { ..run[0], right: run[run.size - 1].right })
@@ -100,7 +114,29 @@ pub fn Histogram.modes(self) -> List<Mode> {
 }
 
 fn crossing(peak: Bar, before: Fraction, after: Fraction) -> Point {
+  claim is_on_both_lines(result, peak, before, after)
+
   rise = peak.height.minus(before)
-  share = rise.over(rise.plus(peak.height.minus(after)))
-  Point { x: peak.left.plus(share.times(peak.width())), y: before.plus(share.times(rise)) }
+  fall = peak.height.minus(after)
+  both = rise.plus(fall)
+  share = rise.over(both)
+  point = Point { x: peak.left.toward(peak.right, share), y: before.toward(peak.height, share) }
+  proof {
+    spec top = exactly(peak.height)
+    spec a = top.minus(exactly(before))
+    spec b = top.minus(exactly(after))
+    spec wanted = a.over(a.plus(b))
+    rational.plus_follows(both, rise, a, fall, b)
+    rational.over_follows(share, rise, a, both, a.plus(b))
+    rational.toward_follows(point.x, peak.left, peak.right, share, wanted)
+    rational.toward_follows(point.y, before, peak.height, share, wanted)
+    rational.lines_meet(exactly(before), top, exactly(after), wanted)
+    rational.equality_chains(
+      exactly(point.y),
+      exactly(before).toward(top, wanted),
+      top.toward(exactly(after), wanted),
+    )
+  }
+
+  point
 }

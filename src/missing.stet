@@ -45,6 +45,15 @@ pub fn solve(boundaries: Boundaries, counts: [Nat?], median: Fraction) -> Solved
   require counts.size + 1 == boundaries.values.size
   require counts.count(count => count is none) == 1
 
+  // The finished table has the median that was given. This is checked on every call.
+  claim if succeeds { quartiles.read_off(result.data, :median).value == median }
+
+  // It has the counts that were given, and the one that was found.
+  claim if succeeds {
+    result.data.classes.size == counts.size
+      and every i, class in result.data.classes { class.count == (counts[i] else result.count) }
+  }
+
   equation = equation_for(boundaries.values, counts, median)
   root = equation.root()
   count = root.to_count() else fail Refusal {

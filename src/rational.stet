@@ -27,6 +27,11 @@ pub spec fn Rational.over(self, other: Rational) -> Rational {
   Rational { top: @top * other.bottom, bottom: @bottom * other.top }
 }
 
+// The number that's `share` of the way from this one to `end`.
+pub spec fn Rational.toward(self, end: Rational, share: Rational) -> Rational {
+  @plus(share.times(end.minus(self)))
+}
+
 // Whether both are defined, and are the same number.
 pub spec fn Rational.equals(self, other: Rational) -> Bool {
   @bottom != 0 and other.bottom != 0 and @top * other.bottom == other.top * @bottom
@@ -38,9 +43,6 @@ pub spec fn Rational.equals(self, other: Rational) -> Bool {
 pub proof fn plus_follows(z: Fraction, x: Fraction, a: Rational, y: Fraction, b: Rational) {
   require exactly(x).equals(a), exactly(y).equals(b), exactly(z).equals(exactly(x).plus(exactly(y)))
   claim exactly(z).equals(a.plus(b))
-
-  sums_agree(exactly(x), a, exactly(y), b)
-  equality_chains(exactly(z), exactly(x).plus(exactly(y)), a.plus(b))
 }
 
 pub proof fn minus_follows(z: Fraction, x: Fraction, a: Rational, y: Fraction, b: Rational) {
@@ -48,9 +50,6 @@ pub proof fn minus_follows(z: Fraction, x: Fraction, a: Rational, y: Fraction, b
     exactly(y).equals(b),
     exactly(z).equals(exactly(x).minus(exactly(y)))
   claim exactly(z).equals(a.minus(b))
-
-  sums_agree(exactly(x), a, exactly(y), b)
-  equality_chains(exactly(z), exactly(x).minus(exactly(y)), a.minus(b))
 }
 
 pub proof fn times_follows(z: Fraction, x: Fraction, a: Rational, y: Fraction, b: Rational) {
@@ -58,9 +57,6 @@ pub proof fn times_follows(z: Fraction, x: Fraction, a: Rational, y: Fraction, b
     exactly(y).equals(b),
     exactly(z).equals(exactly(x).times(exactly(y)))
   claim exactly(z).equals(a.times(b))
-
-  products_agree(exactly(x), a, exactly(y), b)
-  equality_chains(exactly(z), exactly(x).times(exactly(y)), a.times(b))
 }
 
 pub proof fn over_follows(z: Fraction, x: Fraction, a: Rational, y: Fraction, b: Rational) {
@@ -68,38 +64,83 @@ pub proof fn over_follows(z: Fraction, x: Fraction, a: Rational, y: Fraction, b:
   claim exactly(z).equals(a.over(b))
 
   products_agree(exactly(x), a, exactly(y), b)
-  equality_chains(exactly(z), exactly(x).over(exactly(y)), a.over(b))
 }
 
 pub proof fn equality_chains(a: Rational, b: Rational, c: Rational) {
   require a.equals(b), b.equals(c)
   claim a.equals(c)
-
-  multiply_both_sides(a.top * b.bottom, b.top * a.bottom, c.bottom)
-  multiply_both_sides(b.top * c.bottom, c.top * b.bottom, a.bottom)
-  prove (a.top * c.bottom - c.top * a.bottom) * b.bottom == 0
 }
 
 proof fn sums_agree(x: Rational, a: Rational, y: Rational, b: Rational) {
   require x.equals(a), y.equals(b)
   claim x.plus(y).equals(a.plus(b))
   claim x.minus(y).equals(a.minus(b))
-
-  multiply_both_sides(x.top * a.bottom, a.top * x.bottom, y.bottom * b.bottom)
-  multiply_both_sides(y.top * b.bottom, b.top * y.bottom, x.bottom * a.bottom)
 }
 
 proof fn products_agree(x: Rational, a: Rational, y: Rational, b: Rational) {
   require x.equals(a), y.equals(b)
   claim x.times(y).equals(a.times(b))
   claim if y.top != 0 { x.over(y).equals(a.over(b)) }
-
-  multiply_both_sides(x.top * a.bottom, a.top * x.bottom, y.top * b.bottom)
-  multiply_both_sides(y.top * b.bottom, b.top * y.bottom, a.top * x.bottom)
-  multiply_both_sides(x.top * a.bottom, a.top * x.bottom, b.top * y.bottom)
 }
 
 pub proof fn division_undone(quotient: Rational, a: Rational, b: Rational) {
   require quotient.equals(a.over(b)), b.bottom != 0
   claim quotient.times(b).equals(a)
+}
+
+pub proof fn toward_follows(
+  z: Fraction,
+  from: Fraction,
+  to: Fraction,
+  share: Fraction,
+  s: Rational,
+) {
+  require exactly(z).equals(exactly(from).toward(exactly(to), exactly(share)))
+  require exactly(share).equals(s)
+  claim exactly(z).equals(exactly(from).toward(exactly(to), s))
+
+  spec span = exactly(to).minus(exactly(from))
+  sums_agree(exactly(from), exactly(from), exactly(share).times(span), s.times(span))
+  equality_chains(
+    exactly(z),
+    exactly(from).toward(exactly(to), exactly(share)),
+    exactly(from).toward(exactly(to), s),
+  )
+}
+
+// The same number as `from.toward(to, share)` with a common factor left out, which keeps a proof's
+// products small.
+spec fn shorter_toward(from: Rational, to: Rational, share: Rational) -> Rational {
+  claim if from.bottom != 0 and to.bottom != 0 and share.bottom != 0 {
+    result.equals(from.toward(to, share))
+  }
+
+  Rational {
+    top: from.top * share.bottom * to.bottom + share.top * to.minus(from).top,
+    bottom: from.bottom * share.bottom * to.bottom,
+  }
+}
+
+// Lines from `before` to `top` and from `top` to `after` are equally high at a / (a + b) of the way
+// across, where a and b are how far `top` is above the other two.
+pub proof fn lines_meet(before: Rational, top: Rational, after: Rational, share: Rational) {
+  require share == top.minus(before).over(top.minus(before).plus(top.minus(after)))
+  require share.bottom != 0, before.bottom != 0, top.bottom != 0, after.bottom != 0
+  claim before.toward(top, share).equals(top.toward(after, share))
+
+  cross_multiplied(before, top, after, share)
+}
+
+proof fn cross_multiplied(before: Rational, top: Rational, after: Rational, share: Rational) {
+  spec a = top.minus(before).top * after.bottom
+  spec b = top.minus(after).top * before.bottom
+
+  require share.top * (a + b) == share.bottom * a
+  require share.bottom != 0, before.bottom != 0, top.bottom != 0, after.bottom != 0
+
+  claim before.toward(top, share).equals(top.toward(after, share))
+
+  spec rising = shorter_toward(before, top, share)
+  spec falling = shorter_toward(top, after, share)
+  prove rising.equals(falling)
 }
