@@ -5,6 +5,8 @@ pub type Ruler { svg: Text }
 
 pub fn Ruler.new(graph: Drawing) -> Ruler { Ruler { svg: graph.svg("") } }
 
+pub fn Ruler.of_svg(svg: Str) -> Ruler { Ruler { svg } }
+
 fn Ruler.elements(self, role: Str) -> List<Str> {
   @svg.lines().filter(line => line.contains(" class=\"{role}\""))
 }
