@@ -9,9 +9,9 @@ import ./paper { Axis, Paper, dashed }
 import ./quartiles { Quartile, Reading }
 import ./scale
 
-// The most centimetres that a graph takes, so that it fits on half a page of squared paper.
+// The most centimetres that a graph takes, so that it fits on A4 with its lettering.
 const max_across = 16
-const max_up = 14
+const max_up = 13
 
 const blue = "#1f5f9e"
 const orange = "#c96a00"
