@@ -14,3 +14,15 @@ SPEC.md is a short brief, so these were decided here.
 4. A missing count is accepted only if it's a whole number, 0 or more, and the finished table really has the median that I gave.
 5. After the repair, each class ends where the next begins, and no count has changed.
 6. I can copy each graph onto squared paper: a centimetre stands for 1, 2 or 5 times a power of ten, and everything fits on the grid.
+
+## Other rules
+- Classes that overlap are refused, as are a class with no width, an open class such as "60+", and a table whose counts are all 0.
+- A gap above 1 is repaired only if it's narrower than the classes beside it. So 100-190, 200-290 is repaired, and 0-10, 20-30 is refused.
+- A table of one class has no gap to go by, so its limits are taken as its boundaries.
+- If a median is given and no count is missing, it has to be exactly the table's median.
+- A missing count is refused if the median doesn't settle it, which happens when the median is the midpoint of that count's class.
+- The quartiles are read at N/4 and 3N/4, and not at (N + 1)/4, from curves whose points are joined by straight lines.
+- Beyond the first and last bars, the mode's construction and the polygon suppose an empty class. The polygon's is as wide as its neighbour, even if that takes it below 0.
+- A value is written as a decimal if that ends, and otherwise as a fraction. A result that's a fraction also gets an estimate, to two places, or more if a class is narrower than 1.
+- Each graph has its own scale, the largest that fits in 16 cm by 13 cm. The axis across is numbered from the first boundary, as in 9.5, 14.5, if that puts more of the other boundaries on ruled lines.
+- `--out` never overwrites the table that's named as FILE, and is left alone if the table is refused.
