@@ -51,8 +51,8 @@ test "the curves go through the running totals" (sample: Sample) {
   falling = drawn.values("falling")[0]
   for i in 0..=sample.classes.size {
     expect drawn.is_near(rising[i].x, F64(sample.boundary(i))) and falling[i].x == rising[i].x
-    expect (rising[i].y - F64(sample.classes[..i].sum(class => class.1))).abs() < 0.01
-    expect (falling[i].y - F64(sample.classes[i..].sum(class => class.1))).abs() < 0.01
+    expect drawn.is_near_up(rising[i].y, F64(sample.classes[..i].sum(class => class.1)))
+    expect drawn.is_near_up(falling[i].y, F64(sample.classes[i..].sum(class => class.1)))
   }
 }
 
@@ -64,7 +64,7 @@ test "each quartile's lines turn on the curve, and land on the printed value" (s
   for i, level in drawn.spots("level") {
     height = total * F64(i + 1) / 4.0
     expect float(drawn.texts("height")[i].cut_last(' ').1 else "") == height
-    expect (drawn.values("level")[i][0].y - height).abs() < 0.01
+    expect drawn.is_near_up(drawn.values("level")[i][0].y, height)
     expect level[0].y == level[1].y and level[1] == drops[i][0]
     expect passes(drawn.spots("rising")[0], level[1])
   }
@@ -80,4 +80,10 @@ test "values that floats can't tell apart are still drawn in the right places" {
     far_x = far.spots("drop")[i][0].x - far.spots("axes")[0][0].x
     expect (far_x - (near.spots("drop")[i][0].x - near.spots("axes")[0][0].x)).abs() < 0.002
   }
+}
+
+test "a height is drawn in the right place when a millimetre stands for many values" {
+  drawn = Ruler(curves_of(Sample { start: 0, classes: List.filled(145, (1, 9)) }.data(), ""))
+  expect drawn.texts("height")[0] == "N/4 = 326.25"
+  expect drawn.is_near_up(drawn.values("level")[0][0].y, 326.25)
 }

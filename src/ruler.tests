@@ -58,6 +58,11 @@ pub fn Ruler.is_near(self, a: F64, b: F64) -> Bool {
   (a - b).abs() <= @scale_of("across", "x").0 / 500.0
 }
 
+// The same for two y values.
+pub fn Ruler.is_near_up(self, a: F64, b: F64) -> Bool {
+  (a - b).abs() <= @scale_of("up", "y").0.abs() / 500.0
+}
+
 // Whether a line passes within a five-hundredth of a millimetre of a spot.
 pub fn passes(line: [Spot], spot: Spot) -> Bool {
   for i in 1..line.size {
