@@ -1,4 +1,5 @@
 import ./fraction { whole }
+import ./lessons { Lesson }
 import ./samples { Sample }
 
 // Takes lines with semicolons between them, and returns the finished counts or the refusal.
@@ -73,5 +74,16 @@ test "a median is refused only if no single count gives it" (sample: Sample, pic
     var rows = sample.rows()
     rows[index] = "{rows[index].cut_last(' ').0} {count}"
     expect not counts("median: {exact(median)};" + rows.join(";"))[0].is_digit()
+  }
+}
+
+test "a table is accepted, with the boundaries and the counts that it was made from" (
+  lesson: Lesson,
+) {
+  solved = solve(lesson.text())
+  expect solved.gap == lesson.gap() and solved.data.classes.size == lesson.size()
+  for i, class in solved.data.classes {
+    expect class.lower == lesson.boundary(i) and class.upper == lesson.boundary(i + 1)
+    expect class.frequency() == whole(lesson.count(i))
   }
 }

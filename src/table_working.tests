@@ -1,3 +1,5 @@
+import ./lessons { Lesson }
+
 fn solving(lines: Str) -> Problem { problem.solve(lines.replace(";", "\n")) }
 
 test "the repair and the missing count are worked in full" {
@@ -32,4 +34,22 @@ test "x may be on both sides" {
 test "the finished table" {
   all = columns(solving("median: 27.5; 10-19 3; 20-29 5; 30-39 ?"))
   expect all.map(column => column.cells[2]).join("|") == "30–39|29.5–39.5|10|x = 6|14|6"
+}
+
+test "every cell of the finished table is right, under its heading" (lesson: Lesson) {
+  all = columns(problem.solve(lesson.text()))
+  expect all.map(column => "{column.heading.0} {column.heading.1}").join("|")
+    == "Class as given|Class boundaries|Width w|Count f|Less than upper|More than lower"
+  expect all.all(column => column.cells.size == lesson.size())
+  for i in 0..lesson.size() {
+    (lower, upper) = lesson.limits(i)
+    expect all.map(column => column.cells[i]) == [
+      if lower == upper { exact(lower) } else { range(lower, upper) },
+      range(lesson.boundary(i), lesson.boundary(i + 1)),
+      exact(lesson.width(i)),
+      if lesson.hidden() == i { "x = {lesson.count(i)}" } else { "{lesson.count(i)}" },
+      "{lesson.count_before(i + 1)}",
+      "{lesson.total() - lesson.count_before(i)}",
+    ]
+  }
 }

@@ -1,0 +1,141 @@
+// Generated tables as teachers write them, and what each should come to. The answers are worked out
+// here from the recipe, with none of the program but its fractions.
+import ./fraction { Fraction, whole }
+import ./samples { Sample }
+
+// Every limit is a whole number of steps, and a step is `top / bottom`.
+pub table Precision | top: Int | bottom: Int {
+  ones              | 1        | 1
+  tenths            | 1        | 10
+  thousandths       | 1        | 1000
+  tens              | 10       | 1
+  thirds            | 1        | 3
+}
+
+pub table Stretch | factor: Int {
+  narrow          | 1
+  fives           | 5
+  tens            | 10
+  wide            | 250
+}
+
+// `shape` is scaled up, so its ties and empty classes are kept.
+pub data Lesson {
+  shape: Sample,
+  precision: Precision = :ones,
+  stretch: Stretch = :narrow,
+  has_equal_widths: Bool = false,
+  has_gaps: Bool = false,  // of one step, as in 10-19, 20-29
+  has_large_counts: Bool = false,
+  is_upside_down: Bool = false,
+  hide: u8? = none,  // chooses the count that's missing
+}
+
+pub fn Lesson.size(self) -> Int { @shape.classes.size }
+
+pub fn Lesson.count(self, index: Int) -> Int {
+  count = @shape.classes[index].1
+  if @has_large_counts { 37 * count * count + count } else { count }
+}
+
+pub fn Lesson.count_before(self, index: Int) -> Int { List.filled_by(index, i => @count(i)).sum() }
+
+pub fn Lesson.total(self) -> Int { @count_before(@size()) }
+
+fn Lesson.steps_in(self, index: Int) -> Int {
+  steps = @shape.classes[if @has_equal_widths { 0 } else { index }].0 * @stretch.factor
+
+  // A gap of 10 is only repaired if the classes are written wider than that.
+  if @precision is :tens { steps + 2 } else { steps }
+}
+
+fn Lesson.steps_before(self, index: Int) -> Int {
+  Int(@shape.start) * @stretch.factor + List.filled_by(index, i => @steps_in(i)).sum()
+}
+
+fn Lesson.value_of(self, steps: Int) -> Fraction {
+  whole(steps * @precision.top).over(whole(@precision.bottom))
+}
+
+// A table of one class has no gap.
+fn Lesson.steps_between(self) -> Int {
+  if @has_gaps and @size() > 1 { 1 } else { 0 }
+}
+
+pub fn Lesson.gap(self) -> Fraction { @value_of(@steps_between()) }
+
+// A class's limits as they're written.
+pub fn Lesson.limits(self, index: Int) -> (Fraction, Fraction) {
+  (@value_of(@steps_before(index)), @value_of(@steps_before(index + 1) - @steps_between()))
+}
+
+pub fn Lesson.boundary(self, index: Int) -> Fraction {
+  @value_of(2 * @steps_before(index) - @steps_between()).over(whole(2))
+}
+
+pub fn Lesson.width(self, index: Int) -> Fraction { @value_of(@steps_in(index)) }
+
+pub fn Lesson.midpoint(self, index: Int) -> Fraction {
+  @boundary(index).plus(@width(index).over(whole(2)))
+}
+
+// The first class in which the running total reaches so many quarters of the total.
+pub fn Lesson.class_of(self, quarters: Int) -> Int {
+  var index = 0
+  while 4 * @count_before(index + 1) < quarters * @total() { index += 1 }
+  index
+}
+
+pub fn Lesson.quartile(self, quarters: Int) -> Fraction {
+  index = @class_of(quarters)
+  share = whole(quarters * @total() - 4 * @count_before(index)).over(whole(4 * @count(index)))
+  @boundary(index).plus(share.times(@width(index)))
+}
+
+// Which count is missing. None is hidden if the median wouldn't settle it.
+pub fn Lesson.hidden(self) -> Int? {
+  index = Int(try @hide) % @size()
+  if @quartile(2) == @midpoint(index) { none } else { index }
+}
+
+fn Lesson.numeral(self, steps: Int) -> Text {
+  sign = if steps < 0 { "-" } else { "" }
+  size = steps.abs()
+  match @precision {
+    :ones | :tens => "{steps * @precision.top}"
+    :tenths => "{sign}{size / 10}.{size % 10}"
+    :thousandths => "{sign}{size / 1000}.{(size % 1000).zero_pad(3)}"
+    :thirds => "{steps}/3"
+  }
+}
+
+// What the teacher enters.
+pub fn Lesson.text(self) -> Text {
+  hidden = @hidden()
+  var lines = List.filled_by(@size(), i => {
+    lower = @numeral(@steps_before(i))
+    upper = @numeral(@steps_before(i + 1) - @steps_between())
+    count = if hidden == i { "?" } else { "{@count(i)}" }
+    if lower == upper { "{lower} {count}" } else { "{lower}-{upper} {count}" }
+  })
+
+  if hidden is not none {
+    median = @quartile(2)
+    lines.push("median: {median.numerator}/{median.denominator}")
+  }
+
+  if @is_upside_down { lines.reverse() }
+  lines.join("\n")
+}
+
+test "a lesson is written as a teacher would write it" {
+  lesson = Lesson {
+    shape: Sample { start: -1, classes: [(1, 3), (2, 6), (1, 4)] },
+    precision: :tenths,
+    stretch: :fives,
+    has_gaps: true,
+    hide: 2,
+  }
+
+  expect lesson.text() == "-0.5--0.1 3\n0.0-0.9 6\n1.0-1.4 ?\nmedian: 8/15"
+}
