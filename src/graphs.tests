@@ -1,3 +1,4 @@
+import ./lessons { Lesson }
 import ./ruler { Ruler, float, passes }
 import ./samples { Sample, table_of }
 
@@ -9,21 +10,22 @@ test "a histogram says its scale, and what its heights are" {
   expect Ruler(histogram_of(table_of("0-9 1; 10-19 2"), "")).texts("axis")[1] == "Frequency"
 }
 
-test "the drawn bars stand on their classes, and their areas follow the counts" (sample: Sample) {
-  drawn = Ruler(histogram_of(sample.data(), ""))
-  is_density = drawn.texts("axis").has("Frequency density")
+test "the drawn bars stand on their classes, and their areas follow the counts" (lesson: Lesson) {
+  drawn = Ruler.of_lesson(lesson, each(:histogram, :polygon))
+  expect drawn.texts("axis")[1]
+    == if lesson.shows_density() { "Frequency density" } else { "Frequency" }
   bars = drawn.values("bar")
-  expect bars.size == sample.classes.size and drawn.is_on_grid("bar")
-  for i, (width, count) in sample.classes {
-    expect drawn.is_near(bars[i][0].x, F64(sample.boundary(i)))
-    expect drawn.is_near(bars[i][2].x, F64(sample.boundary(i + 1)))
-    expect is_density or width == sample.classes[0].0
-    expect (bars[i][2].y * F64(if is_density { width } else { 1 }) - F64(count)).abs() < 0.001
+  expect bars.size == lesson.size() and drawn.is_on_grid("bar")
+  expect drawn.spots("outline") == drawn.spots("bar")
+  for i, bar in bars {
+    expect bar == rectangle(bar[0], bar[2])
+    expect drawn.is_at(bar[0], lesson.boundary(i), whole(0))
+    expect drawn.is_at(bar[2], lesson.boundary(i + 1), lesson.height(i))
   }
 }
 
-test "the mode's lines join corners of bars, and cross above the printed value" (sample: Sample) {
-  drawn = Ruler(histogram_of(sample.data(), ""))
+test "the mode's lines join corners of bars, and cross above the printed value" (lesson: Lesson) {
+  drawn = Ruler.of_lesson(lesson, :histogram)
   expect drawn.drops_land_on_their_tags()
   diagonals = drawn.spots("diagonal")
   corners = drawn.spots("bar").flat_map(bar => bar)
@@ -33,40 +35,64 @@ test "the mode's lines join corners of bars, and cross above the printed value" 
   }
 }
 
-test "the polygon joins the middles of the bars' tops, and is closed" (sample: Sample) {
-  drawn = Ruler(polygon_of(sample.data(), ""))
+test "every tallest bar has a construction, to its own neighbours" (lesson: Lesson) {
+  drawn = Ruler.of_lesson(lesson, :histogram)
+  peaks = lesson.peaks()
+  diagonals = drawn.values("diagonal")
+  drops = drawn.values("drop")
+  expect drops.size == peaks.size and diagonals.size == 2 * peaks.size
+  for i, peak in peaks {
+    (left, right) = (lesson.boundary(peak.start), lesson.boundary(peak.end))
+    top = lesson.height(peak.start)
+    expect drawn.is_at(diagonals[2 * i][0], left, lesson.height(peak.start - 1))
+    expect drawn.is_at(diagonals[2 * i][1], right, top)
+    expect drawn.is_at(diagonals[2 * i + 1][0], left, top)
+    expect drawn.is_at(diagonals[2 * i + 1][1], right, lesson.height(peak.end))
+    expect drawn.is_at(drops[i][1], lesson.mode(peak), whole(0))
+  }
+}
+
+test "the polygon joins the middles of the bars' tops, and is closed" (lesson: Lesson) {
+  drawn = Ruler.of_lesson(lesson, :polygon)
   points = drawn.values("polygon")[0]
-  expect points.size == sample.classes.size + 2 and drawn.is_on_grid("polygon")
+  expect points.size == lesson.size() + 2 and drawn.is_on_grid("polygon")
   expect points[0].y == 0.0 and points[points.size - 1].y == 0.0
   for i, bar in drawn.values("bar") {
     expect drawn.is_near(points[i + 1].x, (bar[0].x + bar[2].x) / 2.0)
     expect points[i + 1].y == bar[2].y
   }
+
+  last = lesson.size() - 1
+  expect drawn.is_at(points[0], lesson.midpoint(0).minus(lesson.width(0)), whole(0))
+  expect drawn.is_at(points[last + 2], lesson.midpoint(last).plus(lesson.width(last)), whole(0))
 }
 
-test "the curves go through the running totals" (sample: Sample) {
-  drawn = Ruler(curves_of(sample.data(), ""))
+test "the curves go through the running totals" (lesson: Lesson) {
+  drawn = Ruler.of_lesson(lesson, :curves)
   expect drawn.is_on_grid("rising") and drawn.is_on_grid("falling")
   rising = drawn.values("rising")[0]
   falling = drawn.values("falling")[0]
-  for i in 0..=sample.classes.size {
-    expect drawn.is_near(rising[i].x, F64(sample.boundary(i))) and falling[i].x == rising[i].x
-    expect drawn.is_near_up(rising[i].y, F64(sample.classes[..i].sum(class => class.1)))
-    expect drawn.is_near_up(falling[i].y, F64(sample.classes[i..].sum(class => class.1)))
+  expect rising.size == lesson.size() + 1 and falling.size == rising.size
+  for i in 0..=lesson.size() {
+    below = lesson.count_before(i)
+    expect drawn.is_at(rising[i], lesson.boundary(i), whole(below)) and falling[i].x == rising[i].x
+    expect drawn.is_at(falling[i], lesson.boundary(i), whole(lesson.total() - below))
   }
 }
 
-test "each quartile's lines turn on the curve, and land on the printed value" (sample: Sample) {
-  drawn = Ruler(curves_of(sample.data(), ""))
-  total = F64(sample.classes.sum(class => class.1))
+test "each quartile's lines turn on the curve, and land on the printed value" (lesson: Lesson) {
+  drawn = Ruler.of_lesson(lesson, :curves)
   drops = drawn.spots("drop")
-  expect drops.size == 3 and drawn.drops_land_on_their_tags()
-  for i, level in drawn.spots("level") {
-    height = total * F64(i + 1) / 4.0
+  levels = drawn.spots("level")
+  expect drops.size == 3 and levels.size == 3 and drawn.drops_land_on_their_tags()
+  for i, level in levels {
+    height = F64(lesson.total()) * F64(i + 1) / 4.0
     expect float(drawn.texts("height")[i].cut_last(' ').1 else "") == height
     expect drawn.is_near_up(drawn.values("level")[i][0].y, height)
+    expect level[0].x == drawn.spots("axes")[0][0].x
     expect level[0].y == level[1].y and level[1] == drops[i][0]
     expect passes(drawn.spots("rising")[0], level[1])
+    expect drawn.is_at(drawn.values("drop")[i][1], lesson.quartile(i + 1), whole(0))
   }
 
   expect passes(drawn.spots("falling")[0], drops[1][0])

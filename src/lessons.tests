@@ -92,6 +92,43 @@ pub fn Lesson.quartile(self, quarters: Int) -> Fraction {
   @boundary(index).plus(share.times(@width(index)))
 }
 
+pub fn Lesson.shows_density(self) -> Bool {
+  List.filled_by(@size(), i => @steps_in(i)).any(steps => steps != @steps_in(0))
+}
+
+// The height of a class's bar, which is 0 beyond the ends of the table.
+pub fn Lesson.height(self, index: Int) -> Fraction {
+  if not (0 <= index < @size()) { return whole(0) }
+  if @shows_density() { whole(@count(index)).over(@width(index)) } else { whole(@count(index)) }
+}
+
+// The classes `start..end` make one tallest bar.
+pub data Peak { start: Int, end: Int }
+
+pub fn Lesson.peaks(self) -> List<Peak> {
+  heights = List.filled_by(@size(), i => @height(i))
+  if @size() > 1 and heights.all(height => height == heights[0]) { return [] }
+
+  var peaks = List<Peak>()
+  for i, height in heights {
+    if heights.any(other => height.is_below(other)) { continue }
+    if edit peaks.last() is some(peak) and peak.end == i {
+      peak.end += 1
+    } else {
+      peaks.push(Peak { start: i, end: i + 1 })
+    }
+  }
+
+  peaks
+}
+
+// The mode is the mean of the peak's edges, each weighted by the step down at the other edge.
+pub fn Lesson.mode(self, peak: Peak) -> Fraction {
+  a = @height(peak.start).minus(@height(peak.start - 1))
+  b = @height(peak.start).minus(@height(peak.end))
+  b.times(@boundary(peak.start)).plus(a.times(@boundary(peak.end))).over(a.plus(b))
+}
+
 // Which count is missing. None is hidden if the median wouldn't settle it.
 pub fn Lesson.hidden(self) -> Int? {
   index = Int(try @hide) % @size()

@@ -1,11 +1,21 @@
 // Measures a finished SVG as a pupil would, knowing only the numbers that are printed on its axes.
 import ./drawing { Drawing, Spot }
+import ./fraction { Fraction }
+import ./lessons { Lesson }
+import ./problem
+import ./sections { Section }
+import ./sheet
 
 pub type Ruler { svg: Text }
 
 pub fn Ruler.new(graph: Drawing) -> Ruler { Ruler { svg: graph.svg("") } }
 
 pub fn Ruler.of_svg(svg: Str) -> Ruler { Ruler { svg } }
+
+// Takes a lesson all the way from its text to one section of the sheet.
+pub fn Ruler.of_lesson(lesson: Lesson, section: Section) -> Ruler {
+  Ruler { svg: sheet.svg(problem.solve(lesson.text()), [section]) }
+}
 
 fn Ruler.elements(self, role: Str) -> List<Str> {
   @svg.lines().filter(line => line.contains(" class=\"{role}\""))
@@ -58,10 +68,17 @@ pub fn Ruler.is_near(self, a: F64, b: F64) -> Bool {
   (a - b).abs() <= @scale_of("across", "x").0 / 500.0
 }
 
-// The same for two y values.
+// Whether two y values are within a thousandth of a millimetre.
 pub fn Ruler.is_near_up(self, a: F64, b: F64) -> Bool {
-  (a - b).abs() <= @scale_of("up", "y").0.abs() / 500.0
+  (a - b).abs() <= @scale_of("up", "y").0.abs() / 1000.0
 }
+
+// Whether a spot, as it's read from the axes, is at this point.
+pub fn Ruler.is_at(self, spot: Spot, x: Fraction, y: Fraction) -> Bool {
+  @is_near(spot.x, to_float(x)) and @is_near_up(spot.y, to_float(y))
+}
+
+fn to_float(value: Fraction) -> F64 { float("{value.numerator}/{value.denominator}") }
 
 // Whether a line passes within a five-hundredth of a millimetre of a spot.
 pub fn passes(line: [Spot], spot: Spot) -> Bool {

@@ -1,9 +1,9 @@
+import ./lessons { Lesson }
 import ./problem
 import ./ruler { Ruler }
-import ./samples { Sample }
 
-test "the values under the graphs are the answers in the working beside them" (sample: Sample) {
-  page = Ruler.of_svg(svg(problem.solve(sample.rows().join("\n")), [:histogram, :curves]))
+test "the values under the graphs are the answers in the working beside them" (lesson: Lesson) {
+  page = Ruler.of_svg(svg(problem.solve(lesson.text()), [:histogram, :curves]))
   names = page.texts("name")
   var answers = List.filled_by(names.size, i => "{names[i]} {page.texts("answer")[i]}")
   expect answers.pop() is some(last) and last.starts_with("IQR = ")
