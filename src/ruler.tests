@@ -36,10 +36,29 @@ pub fn Ruler.texts(self, role: Str) -> List<Text> {
   @elements(role).map(element => between(element, ">", "<"))
 }
 
+pub fn Ruler.attributes(self, role: Str, name: Str) -> List<Text> {
+  @elements(role).map(element => between(element, " {name}=\"", "\""))
+}
+
+pub fn Ruler.lengths(self, role: Str, name: Str) -> List<F64> {
+  @attributes(role, name).map(text => float(text))
+}
+
+// Whether the file's units are real millimetres, and its groups are moved but never resized.
+pub fn Ruler.is_life_size(self) -> Bool {
+  size = "{between(@svg, " width=\"", "mm\"")} {between(@svg, " height=\"", "mm\"")}"
+  between(@svg, " viewBox=\"", "\"") == "0 0 {size}"
+    and @svg.lines().filter(line => line.contains("transform")).all(line => {
+      line.starts_with("<g transform=\"translate(")
+        and line.cut(')').1 is some(rest)
+        and (rest == "\">" or rest == " rotate(-90)\">")
+    })
+}
+
 // Returns what a millimetre stands for on an axis, and the value where the axes meet.
 fn Ruler.scale_of(self, role: Str, attribute: Str) -> (F64, F64) {
   values = @texts(role).map(text => float(text))
-  places = @elements(role).map(element => float(between(element, " {attribute}=\"", "\"")))
+  places = @lengths(role, attribute)
   last = values.size - 1
   ((values[last] - values[0]) / (places[last] - places[0]), values[0])
 }

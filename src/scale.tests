@@ -28,3 +28,14 @@ test "an axis covers its values, fits the paper, and uses a good part of it" (
   expect 7 <= scale.squares <= 16
   expect exact(scale.unit.value()).trim_chars(ascii_set("0.")) is "1" | "2" | "5"
 }
+
+test "no larger scale would fit" (start: i16, length: u16, divisor: u8, anchor: i8) {
+  low = whole(start).over(whole(Int(divisor) + 1))
+  high = low.plus(whole(Int(length) + 1).over(whole(Int(divisor) + 1)))
+  zero = whole(anchor).half()
+  unit = fit(low, high, 16, zero).unit.value()
+  finer = unit.times(number(if exact(unit).has('5') { "0.4" } else { "0.5" }))
+  lines_below = low.minus(zero).over(finer).rounded(:floor)
+  end = zero.plus(fraction.from_integer(lines_below.add_int(16)).times(finer))
+  expect end.is_below(high)
+}
