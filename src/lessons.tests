@@ -1,6 +1,7 @@
 // Generated tables as teachers write them, and what each should come to. The answers are worked out
-// here from the recipe, with none of the program but its fractions.
+// here from the recipe, with none of the program but its fractions and numerals.
 import ./fraction { Fraction, whole }
+import ./numerals
 import ./samples { Sample }
 
 // Every limit is a whole number of steps, and a step is `top / bottom`.
@@ -71,6 +72,11 @@ pub fn Lesson.limits(self, index: Int) -> (Fraction, Fraction) {
 
 pub fn Lesson.boundary(self, index: Int) -> Fraction {
   @value_of(2 * @steps_before(index) - @steps_between()).over(whole(2))
+}
+
+// How the classes `start..end` are named, by their boundaries.
+pub fn Lesson.label(self, start: Int, end: Int) -> Text {
+  numerals.range(@boundary(start), @boundary(end))
 }
 
 pub fn Lesson.width(self, index: Int) -> Fraction { @value_of(@steps_in(index)) }
