@@ -1,3 +1,7 @@
+import ./fraction { whole }
+import ./lessons { Lesson }
+import ./problem
+import ./pupil { Names, equations, evaluate, holds, lines_of }
 import ./samples { Sample, number, table_of }
 
 const unequal = "0-10 10; 10-15 15; 15-35 40"
@@ -43,41 +47,6 @@ test "a quartile is worked in full" {
 
 expect curve_steps(table_of("0-5 2; 5-10 0; 10-15 2"))[2].plain_text(3).contains("as far as 10.")
 
-// Works out a printed formula such as "10 + (16.25 − 10) ÷ 15 × 5", as a pupil would.
-fn evaluate(formula: Str) -> Fraction {
-  var tokens = formula.replace("(", " ( ").replace(")", " ) ").words().map(word => "{word}")
-  tokens.reverse()
-  sum(edit tokens)
-}
-
-fn sum(edit tokens: List<Text>) -> Fraction {
-  var value = product(edit tokens)
-  while tokens.last() is some("+" | "−") {
-    adds = tokens.pop() == "+"
-    value = if adds { value.plus(product(edit tokens)) } else { value.minus(product(edit tokens)) }
-  }
-
-  value
-}
-
-fn product(edit tokens: List<Text>) -> Fraction {
-  var value = factor(edit tokens)
-  while tokens.last() is some("×" | "÷") {
-    grows = tokens.pop() == "×"
-    value = if grows { value.times(factor(edit tokens)) } else { value.over(factor(edit tokens)) }
-  }
-
-  value
-}
-
-fn factor(edit tokens: List<Text>) -> Fraction {
-  token = tokens.pop() else panic("the formula stops short")
-  if token != "(" { return number(token) }
-  value = sum(edit tokens)
-  _ = tokens.pop()
-  value
-}
-
 test "each printed formula works out to the answer below it" (sample: Sample) {
   data = sample.data()
   for step in histogram_steps(data) + curve_steps(data) {
@@ -88,5 +57,106 @@ test "each printed formula works out to the answer below it" (sample: Sample) {
         expect evaluate(formula) == number(value.cut(' ').0)
       }
     }
+  }
+}
+
+fn data_of(lesson: Lesson) -> Distribution { problem.solve(lesson.text()).data }
+
+test "the working gives each bar's height" (lesson: Lesson) {
+  step = histogram_steps(data_of(lesson))[0]
+  if not lesson.shows_density() {
+    expect lines_of(step)[0].starts_with("Every class is {exact(lesson.width(0))} wide,")
+    return
+  }
+
+  rows = lines_of(step)[1..].map(line => line.cut_text(": "))
+  expect rows.size == lesson.size()
+  for i, (class, equation) in rows {
+    expect class == lesson.label(i, i + 1)
+    expect holds(equation else "", Map.of_pairs([("height", lesson.height(i))]))
+  }
+}
+
+test "every equation for a mode is true" (lesson: Lesson) {
+  all = histogram_steps(data_of(lesson))
+  peaks = lesson.peaks()
+  expect all.size == 1 + max(peaks.size, 1)
+  expect lines_of(all[1])[0].contains("no mode") == peaks.is_empty()
+  for i, peak in peaks {
+    top = lesson.height(peak.start)
+    names: Names = Map.of_pairs([
+      ("L", lesson.boundary(peak.start)),
+      ("w", lesson.boundary(peak.end).minus(lesson.boundary(peak.start))),
+      ("a", top.minus(lesson.height(peak.start - 1))),
+      ("b", top.minus(lesson.height(peak.end))),
+      ("Mode", lesson.mode(peak)),
+    ])
+    step = all[i + 1]
+    opening = lines_of(step)[0]
+    expect opening.contains(" {lesson.label(peak.start, peak.end)}. ")
+    expect opening.starts_with("Bars of the same height") == (peak.end - peak.start > 1)
+    expect equations(step).size == 4
+    for equation in equations(step) { expect holds(equation, names) }
+  }
+}
+
+// Expects a true equation for `x`, and then the point to plot.
+fn expect_plotted(line: Str, x: Fraction, y: Fraction) {
+  (equation, point) = line.cut_text(", so plot ")
+  expect holds("{equation} = {exact(x)}") and point == "({exact(x)}, {exact(y)})"
+}
+
+test "every point of the polygon is worked out" (lesson: Lesson) {
+  [middles, ends] = polygon_steps(data_of(lesson)).map(step => equations(step))
+    else panic("the polygon takes two steps")
+  expect middles.size == lesson.size() and ends.size == 2
+  for i, line in middles { expect_plotted(line, lesson.midpoint(i), lesson.height(i)) }
+
+  last = lesson.size() - 1
+  expect_plotted(ends[0], lesson.midpoint(0).minus(lesson.width(0)), whole(0))
+  expect_plotted(ends[1], lesson.midpoint(last).plus(lesson.width(last)), whole(0))
+}
+
+test "every equation for a quartile is true" (lesson: Lesson, quartile: Quartile) {
+  all = curve_steps(data_of(lesson))
+  quarters = quartile.quarters
+  class = lesson.class_of(quarters)
+  names: Names = Map.of_pairs([
+    ("N", whole(lesson.total())),
+    ("h", whole(quarters * lesson.total()).over(whole(4))),
+    ("L", lesson.boundary(class)),
+    ("w", lesson.width(class)),
+    ("f", whole(lesson.count(class))),
+    ("F", whole(lesson.count_before(class))),
+    ("value", lesson.quartile(quarters)),
+    ("Q₁", lesson.quartile(1)),
+    ("Median", lesson.quartile(2)),
+    ("Q₃", lesson.quartile(3)),
+    ("IQR", lesson.quartile(3).minus(lesson.quartile(1))),
+  ])
+
+  own = equations(all[quarters])
+  (height, place) = own[0].cut_text(" is reached in ")
+  expect holds(height, names)
+  expect place is some(text) and text.starts_with("{lesson.label(class, class + 1)}.")
+  expect own[2].starts_with(["Q₁ = ", "Median = ", "Q₃ = "][quarters - 1])
+
+  others = equations(all[0]) + own[1..] + equations(all[4])
+  expect all.size == 5 and others.size == 5
+  for equation in others { expect holds(equation, names) }
+}
+
+test "the working says how far the curve is level at a quartile" (
+  lesson: Lesson,
+  quartile: Quartile,
+) {
+  level = List.filled_by(lesson.size(), i => i).filter(i => {
+    4 * lesson.count_before(i) == quartile.quarters * lesson.total() and lesson.count(i) == 0
+  })
+
+  last_line = lines_of(curve_steps(data_of(lesson))[quartile.quarters]).last() else ""
+  match level.last() {
+    some(i) => expect last_line.contains("level as far as {exact(lesson.boundary(i + 1))}. ")
+    none => expect not last_line.contains("level")
   }
 }
