@@ -44,6 +44,21 @@ pub fn Ruler.lengths(self, role: Str, name: Str) -> List<F64> {
   @attributes(role, name).map(text => float(text))
 }
 
+// A piece of lettering, or a line, which has no text and is at its first point.
+pub data Mark { role: Text, at: Spot, text: Text }
+
+// Everything that has one of these roles, in the file's order.
+pub fn Ruler.marks(self, roles: [Str]) -> List<Mark> {
+  @svg.lines().filter(line => line.contains(" class=")).filter_map(line => {
+    role = between(line, " class=\"", "\"")
+    if not roles.has(role) { return none }
+    if not line.starts_with("<text") { return Mark { role, at: points(line)[0], text: "" } }
+
+    at = Spot { x: float(between(line, " x=\"", "\"")), y: float(between(line, " y=\"", "\"")) }
+    Mark { role, at, text: between(line, ">", "<").replace("&#39;", "'") }
+  })
+}
+
 // Whether the file's units are real millimetres, and its groups are moved but never resized.
 pub fn Ruler.is_life_size(self) -> Bool {
   size = "{between(@svg, " width=\"", "mm\"")} {between(@svg, " height=\"", "mm\"")}"
@@ -65,10 +80,14 @@ fn Ruler.scale_of(self, role: Str, attribute: Str) -> (F64, F64) {
 
 // The corners of each line or shape with this role, in millimetres.
 pub fn Ruler.spots(self, role: Str) -> List<List<Spot>> {
-  @elements(role).map(element => between(element, "points=\"", "\"").words().map(pair => {
+  @elements(role).map(element => points(element))
+}
+
+fn points(element: Str) -> List<Spot> {
+  between(element, "points=\"", "\"").words().map(pair => {
     (x, y) = pair.cut(',')
     Spot { x: float(x), y: float(y else panic("a point has a comma")) }
-  }))
+  })
 }
 
 // The same, as they'd be read from the axes.

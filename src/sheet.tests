@@ -1,6 +1,7 @@
 import ./lessons { Lesson }
 import ./problem
-import ./ruler { Ruler }
+import ./ruler { Mark, Ruler }
+import ./sections
 
 test "the values under the graphs are the answers in the working beside them" (lesson: Lesson) {
   page = Ruler.of_svg(svg(problem.solve(lesson.text()), [:histogram, :curves]))
@@ -15,4 +16,56 @@ test "a sheet is as wide as A4 on its side, and numbers its steps straight throu
   expect text.contains(` width="297mm" `) and text.contains(`viewBox="0 0 297 `)
   expect Ruler.of_svg(text).texts("title") == ["Marks"]
   expect Ruler.of_svg(text).texts("step").join(" ") == "1 2 3 4 5 6 7 8 9 10 11"
+}
+
+// Turns each built-up fraction into one piece of text, which is at its bar.
+fn with_fractions_read(marks: [Mark]) -> List<Mark> {
+  var pieces = List<Mark>(), i = 0
+  while i < marks.size {
+    if marks[i..] is [top, bar, bottom, ..] and top.role == "term" and bar.role == "rule" {
+      expect top.at.y < bar.at.y < bottom.at.y and bar.at.x < top.at.x and top.at.x == bottom.at.x
+      parts = [top.text, bottom.text].map(part => if part.has(' ') { "({part})" } else { part })
+      pieces.push(Mark { ..bar, text: parts.join(" ÷ ") })
+      i += 3
+    } else {
+      if marks[i].role != "rule" { pieces.push(marks[i]) }
+      i += 1
+    }
+  }
+
+  pieces
+}
+
+test "the sheet's working reads the same as the plain text" (lesson: Lesson, section: Section) {
+  page = Ruler.of_lesson(lesson, section)
+  roles = ["section", "step", "heading", "prose", "term", "rule", "name", "answer"]
+  pieces = with_fractions_read(page.marks(roles))
+  expect pieces[0].text == section.heading
+
+  // Within a step, each piece is to the right of the one before, or on a lower line.
+  for i in 2..pieces.size {
+    (from, to) = (pieces[i - 1].at, pieces[i].at)
+    expect pieces[i].role == "step"
+      or to.y - from.y > 3.0
+      or (to.x > from.x and (to.y - from.y).abs() < 1.5)
+  }
+
+  words = pieces[1..].map(piece => if piece.role == "step" { "{piece.text}." } else { piece.text })
+  expect words.join(" ")
+    == sections.plain_text(problem.solve(lesson.text()), [section]).words().list().join(" ")
+}
+
+test "each cell on the sheet is in its own row, under its own heading" (lesson: Lesson) {
+  page = Ruler.of_lesson(lesson, :totals)
+  columns = table_working.columns(problem.solve(lesson.text()))
+  drawn = page.marks(["header", "cell"]).sorted_by(mark => (mark.at.x, mark.at.y))
+  stacks = drawn.chunks_by(mark => mark.at.x)
+  expect stacks.size == columns.size
+  for i, column in columns {
+    headings: List<Text> = [column.heading.0, column.heading.1]
+    expect stacks[i].map(mark => mark.text) == headings + column.cells
+    expect stacks[i].map(mark => mark.at.y) == stacks[0].map(mark => mark.at.y)
+  }
+
+  for row in 1..stacks[0].size { expect stacks[0][row].at.y - stacks[0][row - 1].at.y > 3.5 }
 }
