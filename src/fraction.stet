@@ -1,10 +1,24 @@
 // Exact fractions of any size.
 import big { Integer, Nat }
+import ./divisors { are_coprime }
 import ./rational { exactly }
 
-// A fraction is kept in lowest terms, so `==` compares values.
 pub type Fraction { pub readonly numerator: Integer, pub readonly denominator: Integer }
   claim @denominator.value() > 0
+  // A fraction is always in lowest terms.
+  claim are_coprime(@numerator.value(), @denominator.value())
+
+// So `==` compares values.
+pub proof fn equality_is_by_value(a: Fraction, b: Fraction) {
+  claim (a == b) == (a.top() * b.bottom() == b.top() * a.bottom())
+
+  if a.top() * b.bottom() == b.top() * a.bottom() {
+    divisors.is_lowest(a.top(), a.bottom(), b.top(), b.bottom())
+    divisors.is_lowest(b.top(), b.bottom(), a.top(), a.bottom())
+    a.numerator.equals_by_value(b.numerator)
+    a.denominator.equals_by_value(b.denominator)
+  }
+}
 
 // The numerator and the denominator as plain numbers, for claims.
 pub spec fn Fraction.top(self) -> Int { @numerator.value() }
@@ -18,12 +32,13 @@ pub spec fn Fraction.equals(self, top: Int, bottom: Int) -> Bool {
 pub fn whole(number: Int) -> Fraction {
   claim result.top() == number and result.bottom() == 1
 
-  Fraction { numerator: Integer.from_int(number), denominator: Integer.from_int(1) }
+  from_integer(Integer.from_int(number))
 }
 
 pub fn from_integer(take number: Integer) -> Fraction {
   claim result.top() == old number.value() and result.bottom() == 1
 
+  proof divisors.coprime_with_one(number.value())
   Fraction { numerator: number, denominator: Integer.from_int(1) }
 }
 
@@ -39,15 +54,19 @@ pub fn ratio(top: Integer, bottom: Integer) -> Fraction {
   claim result.equals(top.value(), bottom.value())
 
   // The common factor takes the sign of `bottom`, which leaves the denominator positive.
-  common = Integer.from_sign_and_magnitude(bottom.negative, top.magnitude.gcd(bottom.magnitude))
+  size = divisors.greatest_common(top.magnitude, bottom.magnitude)
+  common = Integer.from_sign_and_magnitude(bottom.negative, size)
+  proof divisors.cancels(top.value(), bottom.value(), common.value())
   Fraction { numerator: divide_exactly(top, common), denominator: divide_exactly(bottom, common) }
 }
 
 fn divide_exactly(number: Integer, factor: Integer) -> Integer {
-  claim factor.value() != 0 and result.value() * factor.value() == number.value()
+  proved require factor.value() != 0
+  spec quotient = number.value() / factor.value()
+  proved require quotient * factor.value() == number.value()
+  claim result.value() == quotient
 
   division = number.div_rem_floor(factor) else panic("a common factor isn't 0")
-  if not division.remainder.is_zero() { panic("a common factor leaves no remainder") }
   division.quotient
 }
 
