@@ -2,6 +2,7 @@
 import ./entry { Row }
 import ./fraction { Fraction, whole }
 import ./numerals { exact }
+import ./rational { Rational, exactly, integer }
 import ./refusal { at_line }
 
 // Class i runs from `values[i]` to `values[i + 1]`, so the classes can't overlap or leave a gap.
@@ -11,15 +12,59 @@ pub type Boundaries { pub readonly values: List<Fraction>, pub readonly gap: Fra
   // Every class has some width.
   claim every i in 1..@values.size { @values[i - 1].is_below(@values[i]) }
 
-// Moves each limit outward by half of the gap between the classes.
+// Whether `gap` is what the teacher left between each class and the next. One class has no gap.
+pub spec fn is_gap_of(gap: Fraction, rows: [Row]) -> Bool {
+  gap.top() >= 0 and (rows.size > 1 or gap.top() == 0) and every i in 1..rows.size {
+    exactly(gap).equals(exactly(rows[i].lower).minus(exactly(rows[i - 1].upper)))
+  }
+}
+
+spec fn half_of(gap: Fraction) -> Rational { exactly(gap).over(integer(2)) }
+
+// Whether `lower` and `upper` are the row's limits, each moved outward by half of the gap.
+pub spec fn is_repair_of(lower: Fraction, upper: Fraction, row: Row, gap: Fraction) -> Bool {
+  exactly(lower).equals(exactly(row.lower).minus(half_of(gap)))
+    and exactly(upper).equals(exactly(row.upper).plus(half_of(gap)))
+}
+
+// So a value that was counted in a class is still in that class after the repair.
+pub proof fn no_value_is_left_out(lower: Fraction, upper: Fraction, row: Row, gap: Fraction) {
+  require is_repair_of(lower, upper, row, gap), gap.top() >= 0
+  claim exactly(lower).is_at_most(exactly(row.lower))
+  claim exactly(row.upper).is_at_most(exactly(upper))
+
+  rational.moves_outward(exactly(row.lower), half_of(gap))
+  rational.moves_outward(exactly(row.upper), half_of(gap))
+  rational.order_follows(exactly(lower), exactly(row.lower).minus(half_of(gap)), exactly(row.lower))
+  rational.order_follows(exactly(upper), exactly(row.upper).plus(half_of(gap)), exactly(row.upper))
+}
+
+// Closes the gap between the classes, or refuses the table if it can't be closed.
 pub fn repair(rows: [Row]) -> Boundaries {
   require rows.size > 0
-  claim if succeeds { result.values.size == rows.size + 1 }
+  claim if succeeds {
+    result.values.size == rows.size + 1 and is_gap_of(result.gap, rows) and every i, row in rows {
+      is_repair_of(result.values[i], result.values[i + 1], row, result.gap)
+    }
+  }
 
   gap = common_gap(rows)
-  var values: List<Fraction> = [rows[0].lower.minus(gap.half())]
+  half = gap.half()
+  var values: List<Fraction> = [rows[0].lower.minus(half)]
+  proof rational.minus_follows(values[0], rows[0].lower, exactly(rows[0].lower), half, half_of(gap))
   for index, row in rows {
-    upper = row.upper.plus(gap.half())
+    invariant values.size == index + 1
+    invariant index > 0 or exactly(values[0]).equals(exactly(rows[0].lower).minus(half_of(gap)))
+    invariant every i in 0..index { is_repair_of(values[i], values[i + 1], rows[i], gap) }
+
+    upper = row.upper.plus(half)
+    proof {
+      rational.plus_follows(upper, row.upper, exactly(row.upper), half, half_of(gap))
+      if index > 0 {
+        halves_meet(values[index], rows[index - 1].upper, row.lower, gap)
+      }
+    }
+
     if not values[index].is_below(upper) {
       fail at_line(row.line_number, "the class {row.label()} has no width")
     }
@@ -30,8 +75,23 @@ pub fn repair(rows: [Row]) -> Boundaries {
   Boundaries { values, gap }
 }
 
+// Half of a gap above where it begins is half of it below where it ends.
+proof fn halves_meet(middle: Fraction, from: Fraction, to: Fraction, gap: Fraction) {
+  require exactly(gap).equals(exactly(to).minus(exactly(from)))
+  require exactly(middle).equals(exactly(from).plus(half_of(gap)))
+  claim exactly(middle).equals(exactly(to).minus(half_of(gap)))
+
+  rational.equality_chains(
+    exactly(middle),
+    exactly(from).plus(half_of(gap)),
+    exactly(to).minus(half_of(gap)),
+  )
+}
+
 // Returns the gap between one class and the next, which has to be the same all the way along.
 fn common_gap(rows: [Row]) -> Fraction {
+  claim if succeeds { is_gap_of(result, rows) }
+
   if rows.size == 1 { return whole(0) }
 
   gaps = List.filled_by(rows.size - 1, i => rows[i + 1].lower.minus(rows[i].upper))

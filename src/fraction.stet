@@ -146,6 +146,7 @@ pub fn power_of_ten(exponent: Size) -> Fraction { from_integer(Integer.from_int(
 
 pub fn smallest(values: [Fraction]) -> Fraction {
   require values.size > 0
+  claim values.has(result)
 
   var best = values[0]
   for value in values {

@@ -47,11 +47,15 @@ pub fn solve(boundaries: Boundaries, counts: [Nat?], median: Fraction) -> Solved
 
   // The finished table has the median that was given. This is checked on every call.
   claim if succeeds { quartiles.read_off(result.data, :median).value == median }
+  claim if succeeds { result.equation.median == median }
 
-  // It has the counts that were given, and the one that was found.
+  // It has the boundaries and the counts that were given, and the count that was found.
   claim if succeeds {
-    result.data.classes.size == counts.size
-      and every i, class in result.data.classes { class.count == (counts[i] else result.count) }
+    result.data.classes.size == counts.size and every i, class in result.data.classes {
+      class.count == (counts[i] else result.count)
+        and class.lower == boundaries.values[i]
+        and class.upper == boundaries.values[i + 1]
+    }
   }
 
   equation = equation_for(boundaries.values, counts, median)

@@ -1,5 +1,5 @@
 // Takes a table from what the teacher entered to a finished distribution.
-import ./boundaries
+import ./boundaries { is_gap_of, is_repair_of }
 import ./distribution { Distribution }
 import ./entry { Entry }
 import ./fraction { Fraction }
@@ -8,14 +8,34 @@ import ./numerals { exact }
 import ./quartiles
 import ./refusal { Refusal, at_line }
 
-pub data Problem {
-  entry: Entry,
-  gap: Fraction,        // what there was between the classes before the repair
-  equation: Equation?,  // what gave the missing count, if there was one
-  data: Distribution,   // has a class for each of the entry's rows
+pub type Problem {
+  pub readonly entry: Entry,
+  pub readonly gap: Fraction,        // what there was between the classes before the repair
+  pub readonly equation: Equation?,  // what gave the missing count, if there was one
+  pub readonly data: Distribution,
 }
+  // The finished table has a class for each row that was entered, and no count has changed.
+  claim @data.classes.size == @entry.rows.size
+    and every i, row in @entry.rows { row.count is none or row.count == @data.classes[i].count }
+  // Each limit has moved outward by half of the gap that was left between the rows.
+  claim is_gap_of(@gap, @entry.rows)
+  claim @data.classes.size == @entry.rows.size and every i, row in @entry.rows {
+    is_repair_of(@data.classes[i].lower, @data.classes[i].upper, row, @gap)
+  }
+  // At most one count was worked out, and only if a median was given.
+  claim @entry.rows.count(row => row.count is none) == if @equation is none { 0 } else { 1 }
+  claim if @equation is some(equation) { @entry.median == equation.median }
 
 pub fn solve(text: Str) -> Problem {
+  claim if succeeds {
+    entry.parse(text) returns as_read and result.entry == as_read
+  }
+
+  // The finished table has any median that was given. This is checked on every call.
+  claim if succeeds and result.entry.median is some(median) {
+    quartiles.read_off(result.data, :median).value == median
+  }
+
   entered = entry.parse(text)
   repaired = boundaries.repair(entered.rows)
   match entered.rows.filter(row => row.count is none) {

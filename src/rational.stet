@@ -37,6 +37,11 @@ pub spec fn Rational.equals(self, other: Rational) -> Bool {
   @bottom != 0 and other.bottom != 0 and @top * other.bottom == other.top * @bottom
 }
 
+// Whether both have positive denominators, and this one is no larger.
+pub spec fn Rational.is_at_most(self, other: Rational) -> Bool {
+  @bottom > 0 and other.bottom > 0 and @top * other.bottom <= other.top * @bottom
+}
+
 // Each of these says that if x and y are a and b, then z, the result of an operation on x and y, is
 // the result of that operation on a and b.
 
@@ -69,6 +74,17 @@ pub proof fn over_follows(z: Fraction, x: Fraction, a: Rational, y: Fraction, b:
 pub proof fn equality_chains(a: Rational, b: Rational, c: Rational) {
   require a.equals(b), b.equals(c)
   claim a.equals(c)
+}
+
+// Equal numbers compare with a third in the same way.
+pub proof fn order_follows(a: Rational, b: Rational, c: Rational) {
+  require a.equals(b), a.bottom > 0, b.bottom > 0
+  claim a.is_at_most(c) == b.is_at_most(c) and c.is_at_most(a) == c.is_at_most(b)
+}
+
+pub proof fn moves_outward(a: Rational, step: Rational) {
+  require a.bottom > 0, step.bottom > 0, step.top >= 0
+  claim a.minus(step).is_at_most(a) and a.is_at_most(a.plus(step))
 }
 
 proof fn sums_agree(x: Rational, a: Rational, y: Rational, b: Rational) {
