@@ -29,6 +29,15 @@ pub spec fn Fraction.equals(self, top: Int, bottom: Int) -> Bool {
   bottom != 0 and @top() * bottom == top * @bottom()
 }
 
+pub spec fn Fraction.is_at_most(self, other: Fraction) -> Bool {
+  @top() * other.bottom() <= other.top() * @bottom()
+}
+
+proof fn order_chains(a: Fraction, b: Fraction, c: Fraction) {
+  require a.is_at_most(b), b.is_at_most(c)
+  claim a.is_at_most(c)
+}
+
 pub fn whole(number: Int) -> Fraction {
   claim result.top() == number and result.bottom() == 1
 
@@ -158,10 +167,19 @@ pub fn smallest(values: [Fraction]) -> Fraction {
 
 pub fn largest(values: [Fraction]) -> Fraction {
   require values.size > 0
+  claim values.has(result) and every value in values { value.is_at_most(result) }
 
   var best = values[0]
-  for value in values {
-    if best.is_below(value) { best = value }
+  for index, value in values {
+    invariant values.has(best) and every i in 0..index { values[i].is_at_most(best) }
+
+    if best.is_below(value) {
+      prove every i in 0..index { values[i].is_at_most(value) } by {
+        order_chains(values[i], best, value)
+      }
+
+      best = value
+    }
   }
 
   best

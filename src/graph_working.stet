@@ -68,7 +68,7 @@ fn heights_step(data: Distribution, bars: Histogram) -> Step {
 
 fn mode_step(data: Distribution, mode: Mode, index: Int, count: Int) -> Step {
   peak = mode.peak
-  subject = if mode.bar_count > 1 {
+  subject = if mode.end - mode.start > 1 {
     "Bars of the same height make one tallest bar,"
   } else if count > 1 {
     "One of the tallest bars is"

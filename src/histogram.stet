@@ -49,7 +49,12 @@ fn bar_for(class: Class, area_per_count: Fraction) -> Bar {
   Bar { left: class.lower, right: class.upper, height }
 }
 
-pub fn Histogram.tallest(self) -> Fraction { fraction.largest(@bars.map(bar => bar.height)) }
+pub fn Histogram.tallest(self) -> Fraction {
+  claim any bar in @bars { bar.height == result }
+  claim every bar in @bars { bar.height.is_at_most(result) }
+
+  fraction.largest(@bars.map(bar => bar.height))
+}
 
 // The middle of each bar's top. The polygon is closed by an empty class at each end, which is as
 // wide as its neighbour.
@@ -67,8 +72,15 @@ pub fn Histogram.polygon(self) -> List<Point> {
 
 // Two lines cross `peak`, from each top corner to the top of the neighbour on the other side.
 // `before` and `after` are the heights of those neighbours, and the mode is `crossing.x`.
-// The peak is made of `bar_count` bars.
-pub data Mode { peak: Bar, bar_count: Int, before: Fraction, after: Fraction, crossing: Point }
+// The peak is made of the bars `start..end`.
+pub data Mode {
+  start: Size,
+  end: Size,
+  peak: Bar,
+  before: Fraction,
+  after: Fraction,
+  crossing: Point,
+}
 
 spec fn is_on_both_lines(point: Point, peak: Bar, before: Fraction, after: Fraction) -> Bool {
   point.is_on_line(exactly(peak.left), exactly(before), exactly(peak.right), exactly(peak.height))
@@ -80,37 +92,103 @@ spec fn is_on_both_lines(point: Point, peak: Bar, before: Fraction, after: Fract
     )
 }
 
+spec fn is_tallest(height: Fraction, bars: [Bar]) -> Bool {
+  every bar in bars { bar.height.is_at_most(height) }
+}
+
+spec fn all_tie(bars: [Bar]) -> Bool {
+  bars.size > 1 and every bar in bars { bar.height == bars[0].height }
+}
+
+// Whether `height` is that of the bar at `index`, which isn't as tall as `peak`. Beyond the ends of
+// the table, it's 0.
+spec fn is_neighbour(height: Fraction, bars: [Bar], index: Int, peak: Bar) -> Bool {
+  if 0 <= index < bars.size {
+    height == bars[index].height and height != peak.height
+  } else {
+    height.top() == 0
+  }
+}
+
+// Whether the mode's peak is a whole run of equally tall bars, between its real neighbours.
+spec fn is_built_on(mode: Mode, bars: [Bar]) -> Bool {
+  mode.start < mode.end <= bars.size
+    and mode.peak.left == bars[mode.start].left
+    and mode.peak.right == bars[mode.end - 1].right
+    and is_neighbour(mode.before, bars, mode.start - 1, mode.peak)
+    and is_neighbour(mode.after, bars, mode.end, mode.peak)
+    and every i in mode.start..mode.end { bars[i].height == mode.peak.height }
+}
+
 // Returns a mode for each tallest bar. Neighbours that tie count as one wide bar, and if all the
 // bars tie there's no mode.
 pub fn Histogram.modes(self) -> List<Mode> {
   claim every mode in result {
+    is_built_on(mode, @bars) and is_tallest(mode.peak.height, @bars)
+  }
+
+  claim every mode in result {
     is_on_both_lines(mode.crossing, mode.peak, mode.before, mode.after)
   }
 
-  var steps = List<Bar>(), bar_counts = List<Int>()
-  for run in @bars.chunks_by(bar => bar.height) {
-    steps.push(Bar { ..run[0], right: run[run.size - 1].right })
-    bar_counts.push(run.size)
+  // No tallest bar is left out, and none is used twice.
+  claim result.is_empty() == all_tie(@bars)
+  claim all_tie(@bars) or every i, bar in @bars {
+    if is_tallest(bar.height, @bars) {
+      any mode in result { mode.start <= i < mode.end }
+    }
   }
 
-  if steps.size == 1 and @bars.size > 1 { return [] }
+  claim every i in 1..result.size { result[i - 1].end < result[i].start }
 
   tallest = @tallest()
-  var modes = List<Mode>()
-  for i, peak in steps {
-    if peak.height != tallest { continue }
-    before = if i > 0 { steps[i - 1].height } else { whole(0) }
-    after = if i + 1 < steps.size { steps[i + 1].height } else { whole(0) }
-    modes.push(Mode {
-      peak,
-      bar_count: bar_counts[i],
-      before,
-      after,
-      crossing: crossing(peak, before, after),
-    })
+  if @bars.size > 1 and @bars.all(bar => bar.height == tallest) { return [] }
+
+  prove every bar in @bars { is_tallest(bar.height, @bars) == (bar.height == tallest) } by {
+    fraction.equality_is_by_value(bar.height, tallest)
+  }
+
+  var modes = List<Mode>(), start: Size = 0
+  for index, bar in @bars {
+    invariant start <= index and every i in start..index { @bars[i].height == tallest }
+    invariant start == index or (index < @bars.size and @bars[index].height == tallest)
+    invariant start == 0
+      or start == @bars.size
+      or @bars[start - 1].height != tallest
+      or @bars[start].height != tallest
+    invariant every mode in modes {
+      is_built_on(mode, @bars) and mode.peak.height == tallest and mode.end <= start
+    }
+
+    invariant every mode in modes {
+      is_on_both_lines(mode.crossing, mode.peak, mode.before, mode.after)
+    }
+
+    invariant every i in 0..start {
+      if @bars[i].height == tallest {
+        any mode in modes { mode.start <= i < mode.end }
+      }
+    }
+
+    invariant every i in 1..modes.size { modes[i - 1].end < modes[i].start }
+
+    end = index + 1
+    if bar.height != tallest {
+      start = end
+    } else if end == @bars.size or @bars[end].height != tallest {
+      modes.push(@mode_over(start, end))
+      start = end
+    }
   }
 
   modes
+}
+
+fn Histogram.mode_over(self, start: Size, end: Size) -> Mode {
+  peak = Bar { ..@bars[start], right: @bars[end - 1].right }
+  before = if start > 0 { @bars[start - 1].height } else { whole(0) }
+  after = if end < @bars.size { @bars[end].height } else { whole(0) }
+  Mode { start, end, peak, before, after, crossing: crossing(peak, before, after) }
 }
 
 fn crossing(peak: Bar, before: Fraction, after: Fraction) -> Point {
