@@ -2,7 +2,7 @@ import ./fraction { whole }
 import ./lessons { Lesson }
 import ./problem
 import ./pupil { Names, equations, evaluate, holds, lines_of }
-import ./samples { Sample, number, table_of }
+import ./samples { Count, Sample, Width, number, table_of }
 
 const unequal = "0-10 10; 10-15 15; 15-35 40"
 
@@ -146,17 +146,28 @@ test "every equation for a quartile is true" (lesson: Lesson, quartile: Quartile
   for equation in others { expect holds(equation, names) }
 }
 
-test "the working says how far the curve is level at a quartile" (
-  lesson: Lesson,
-  quartile: Quartile,
-) {
+fn expect_level_noted(lesson: Lesson, quartile: Quartile) {
   level = List.filled_by(lesson.size(), i => i).filter(i => {
     4 * lesson.count_before(i) == quartile.quarters * lesson.total() and lesson.count(i) == 0
   })
 
   last_line = lines_of(curve_steps(data_of(lesson))[quartile.quarters]).last() else ""
-  match level.last() {
-    some(i) => expect last_line.contains("level as far as {exact(lesson.boundary(i + 1))}. ")
-    none => expect not last_line.contains("level")
+  expect last_line.cut_text("level as far as ").1
+    == level.last().map(i => "{exact(lesson.boundary(i + 1))}. Its first point is taken.")
+}
+
+test "the working says how far the curve is level at a quartile" (
+  lesson: Lesson,
+  quartile: Quartile,
+) {
+  expect_level_noted(lesson, quartile)
+}
+
+// A generated table is seldom level at a quartile, but many of these are.
+test "the same, for every table of five small counts" {
+  for digits in 1..243 {
+    classes = List<(Width, Count)>.filled_by(5, i => (2, digits / 3.pow(i) % 3))
+    lesson = Lesson { shape: Sample { start: 0, classes }, has_gaps: true }
+    for quartile in Quartile.all { expect_level_noted(lesson, quartile) }
   }
 }
