@@ -23,7 +23,7 @@ pub spec fn Class.after(self) -> Int { @before.value() + @count.value() }
 
 pub fn Class.width(self) -> Fraction { @upper.minus(@lower) }
 
-pub fn Class.midpoint(self) -> Fraction { @lower.plus(@upper).half() }
+pub fn Class.midpoint(self) -> Fraction { @lower.midway_to(@upper) }
 
 pub fn Class.frequency(self) -> Fraction { fraction.from_count(@count) }
 
@@ -82,14 +82,27 @@ pub fn Distribution.new(boundaries: Boundaries, counts: [Nat]) -> Distribution {
 pub fn Distribution.first(self) -> read Class { @classes[0] }
 pub fn Distribution.last(self) -> read Class { @classes[@classes.size - 1] }
 
+spec fn Point.is_at(self, x: Fraction, height: Int) -> Bool { @x == x and @y.equals(height, 1) }
+
 // The "less than" curve: how many values lie below each boundary.
 pub fn Distribution.rising_curve(self) -> List<Point> {
+  claim result.size == @classes.size + 1 and every i, class in @classes {
+    result[i].is_at(class.lower, class.before.value())
+      and result[i + 1].is_at(class.upper, class.after())
+  }
+
   start: List<Point> = [Point { x: @first().lower, y: whole(0) }]
   start + @classes.map(class => Point { x: class.upper, y: class.rise_to() })
 }
 
 // The "more than" curve: how many values lie above each boundary.
 pub fn Distribution.falling_curve(self) -> List<Point> {
+  claim result.size == @classes.size + 1 and every i, class in @classes {
+    result[i].is_at(class.lower, @total.value() - class.before.value())
+      and result[i + 1].is_at(class.upper, @total.value() - class.after())
+  }
+
   total = fraction.from_count(@total)
-  @rising_curve().map(point => Point { x: point.x, y: total.minus(point.y) })
+  start: List<Point> = [Point { x: @first().lower, y: total }]
+  start + @classes.map(class => Point { x: class.upper, y: total.minus(class.rise_to()) })
 }

@@ -1,7 +1,7 @@
 // Exact fractions of any size.
 import big { Integer, Nat }
 import ./divisors { are_coprime }
-import ./rational { exactly }
+import ./rational { Rational, exactly, integer }
 
 pub type Fraction { pub readonly numerator: Integer, pub readonly denominator: Integer }
   claim @denominator.value() > 0
@@ -17,6 +17,20 @@ pub proof fn equality_is_by_value(a: Fraction, b: Fraction) {
     divisors.is_lowest(b.top(), b.bottom(), a.top(), a.bottom())
     a.numerator.equals_by_value(b.numerator)
     a.denominator.equals_by_value(b.denominator)
+  }
+}
+
+// The same for the results of two formulas.
+pub proof fn equal_results(x: Fraction, a: Rational, y: Fraction, b: Rational) {
+  require exactly(x).equals(a), exactly(y).equals(b)
+  claim (x == y) == a.equals(b)
+
+  equality_is_by_value(x, y)
+  if x == y {
+    rational.equality_chains(a, exactly(x), b)
+  } else if a.equals(b) {
+    rational.equality_chains(exactly(x), a, b)
+    rational.equality_chains(exactly(x), b, exactly(y))
   }
 }
 
@@ -123,6 +137,15 @@ pub fn Fraction.toward(self, end: Fraction, share: Fraction) -> Fraction {
 }
 
 pub fn Fraction.half(self) -> Fraction { @over(whole(2)) }
+
+pub fn Fraction.midway_to(self, end: Fraction) -> Fraction {
+  claim exactly(result).equals(exactly(self).plus(exactly(end)).over(integer(2)))
+
+  sum = @plus(end)
+  middle = sum.half()
+  proof rational.over_follows(middle, sum, exactly(self).plus(exactly(end)), whole(2), integer(2))
+  middle
+}
 
 pub fn Fraction.is_zero(self) -> Bool { @numerator.is_zero() }
 

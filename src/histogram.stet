@@ -16,21 +16,40 @@ pub data Histogram {
 
 // Whether the bar stands on the class, and height × width = count × `area_per_count`.
 spec fn shows(bar: Bar, class: Class, area_per_count: Fraction) -> Bool {
-  area = exactly(bar.height).times(exactly(class.upper).minus(exactly(class.lower)))
+  area = exactly(bar.height).times(span(class))
   bar.left == class.lower
     and bar.right == class.upper
     and area.equals(integer(class.count.value()).times(exactly(area_per_count)))
 }
 
+spec fn span(class: Class) -> Rational { exactly(class.upper).minus(exactly(class.lower)) }
+
 pub fn Histogram.new(data: Distribution) -> Histogram {
   claim result.bars.size == data.classes.size and result.area_per_count.top() > 0
   claim every i, bar in result.bars { shows(bar, data.classes[i], result.area_per_count) }
 
-  first_width = data.first().width()
-  shows_density = data.classes.any(class => class.width() != first_width)
-  area_per_count = if shows_density { whole(1) } else { first_width }
+  // If the widths differ, a bar's area is its count. Otherwise its height is.
+  claim result.shows_density
+    == any class in data.classes { not span(class).equals(span(data.classes[0])) }
+  claim if result.shows_density {
+    result.area_per_count.equals(1, 1)
+  } else {
+    exactly(result.area_per_count).equals(span(data.classes[0]))
+  }
+
+  first = data.first()
+  shows_density = data.classes.any(class => not are_equally_wide(class, first))
+  area_per_count = if shows_density { whole(1) } else { first.width() }
   bars = data.classes.map(class => bar_for(class, area_per_count))
   Histogram { bars, shows_density, area_per_count }
+}
+
+fn are_equally_wide(a: Class, b: Class) -> Bool {
+  claim result == span(a).equals(span(b))
+
+  (a_width, b_width) = (a.width(), b.width())
+  proof fraction.equal_results(a_width, span(a), b_width, span(b))
+  a_width == b_width
 }
 
 fn bar_for(class: Class, area_per_count: Fraction) -> Bar {
@@ -40,10 +59,9 @@ fn bar_for(class: Class, area_per_count: Fraction) -> Bar {
   width = class.width()
   height = area.over(width)
   proof {
-    spec span = exactly(class.upper).minus(exactly(class.lower))
     spec wanted = integer(class.count.value()).times(exactly(area_per_count))
-    rational.over_follows(height, area, wanted, width, span)
-    rational.division_undone(exactly(height), wanted, span)
+    rational.over_follows(height, area, wanted, width, span(class))
+    rational.division_undone(exactly(height), wanted, span(class))
   }
 
   Bar { left: class.lower, right: class.upper, height }
@@ -59,11 +77,18 @@ pub fn Histogram.tallest(self) -> Fraction {
 // The middle of each bar's top. The polygon is closed by an empty class at each end, which is as
 // wide as its neighbour.
 pub fn Histogram.polygon(self) -> List<Point> {
+  claim result.size == @bars.size + 2 and every i, bar in @bars {
+    exactly(result[i + 1].x).equals(exactly(bar.left).plus(exactly(bar.right)).over(integer(2)))
+      and result[i + 1].y == bar.height
+  }
+
+  claim result[0].y.top() == 0 and result[result.size - 1].y.top() == 0
+
   first = @bars[0]
   last = @bars[@bars.size - 1]
   var points: List<Point> = [Point { x: first.left.minus(first.width().half()), y: whole(0) }]
   for bar in @bars {
-    points.push(Point { x: bar.left.plus(bar.right).half(), y: bar.height })
+    points.push(Point { x: bar.left.midway_to(bar.right), y: bar.height })
   }
 
   points.push(Point { x: last.right.plus(last.width().half()), y: whole(0) })
