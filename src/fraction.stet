@@ -174,7 +174,11 @@ pub fn Fraction.rounded(self, rounding: Round) -> Integer {
   @numerator.div_rounded(@denominator, rounding) else panic("a denominator isn't 0")
 }
 
-pub fn power_of_ten(exponent: Size) -> Fraction { from_integer(Integer.from_int(10).pow(exponent)) }
+pub fn power_of_ten(exponent: Size) -> Fraction {
+  claim result.top() == big.power(10, exponent) and result.bottom() == 1
+
+  from_integer(Integer.from_int(10).pow(exponent))
+}
 
 pub fn smallest(values: [Fraction]) -> Fraction {
   require values.size > 0
