@@ -98,6 +98,40 @@ test "each quartile's lines turn on the curve, and land on the printed value" (l
   expect passes(drawn.spots("falling")[0], drops[1][0])
 }
 
+test "each height is written at its own line, and the key has the curves' colours" (
+  lesson: Lesson,
+) {
+  drawn = Ruler.of_lesson(lesson, :curves)
+  expect drawn.texts("height").map(text => "{text.cut(' ').0}") == ["N/4", "N/2", "3N/4"]
+  for i, y in drawn.lengths("height", "y") { expect (y - drawn.spots("level")[i][0].y).abs() < 1.5 }
+
+  expect drawn.marks(["key"]).map(mark => mark.text)
+    == ["", "rising (less than)", "", "falling (more than)"]
+  keys = drawn.elements("key").filter(element => element.starts_with("<polyline"))
+  for i, role in ["rising", "falling"] {
+    expect keys[i].contains(" stroke=\"{drawn.attributes(role, "stroke")[0]}\"")
+  }
+}
+
+test "dots mark the plotted points, and arrows where the constructions land" (lesson: Lesson) {
+  drawn = Ruler.of_lesson(lesson, each(:histogram, :polygon, :curves))
+  drops = drawn.spots("drop")
+  plotted = ["polygon", "falling", "rising"].flat_map(role => drawn.spots(role))
+  expected = plotted.flat_map(line => line) + drops.map(drop => drop[0])
+
+  // Each step's number is on a dot too, and those come last.
+  dots = drawn.dots()
+  expect dots[..dots.size - drawn.texts("step").size] == expected
+  expect drawn.spots("arrow").map(arrow => arrow[0]) == drops.map(drop => drop[1])
+}
+
+test "a graph takes up to 16 cm by 13 cm, and no more" {
+  full = Ruler(histogram_of(table_of("0-16 13"), ""))
+  expect full.texts("scale") == ["Scale: 1 cm = 1 across, 1 cm = 1 up"]
+  over = Ruler(histogram_of(table_of("0-17 14"), ""))
+  expect over.texts("scale") == ["Scale: 1 cm = 2 across, 1 cm = 2 up"]
+}
+
 test "values that floats can't tell apart are still drawn in the right places" {
   prefix = "1" + "0".repeat(30)
   far = Ruler(curves_of(table_of("{prefix}0-{prefix}4 3; {prefix}4-{prefix}8 4"), ""))

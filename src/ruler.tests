@@ -17,7 +17,7 @@ pub fn Ruler.of_lesson(lesson: Lesson, section: Section) -> Ruler {
   Ruler { svg: sheet.svg(problem.solve(lesson.text()), [section]) }
 }
 
-fn Ruler.elements(self, role: Str) -> List<Str> {
+pub fn Ruler.elements(self, role: Str) -> List<Str> {
   @svg.lines().filter(line => line.contains(" class=\"{role}\""))
 }
 
@@ -47,16 +47,40 @@ pub fn Ruler.lengths(self, role: Str, name: Str) -> List<F64> {
 // A piece of lettering, or a line, which has no text and is at its first point.
 pub data Mark { role: Text, at: Spot, text: Text }
 
-// Everything that has one of these roles, in the file's order.
+// Everything that has one of these roles, in the file's order, and where it is on the whole page.
 pub fn Ruler.marks(self, roles: [Str]) -> List<Mark> {
-  @svg.lines().filter(line => line.contains(" class=")).filter_map(line => {
-    role = between(line, " class=\"", "\"")
-    if not roles.has(role) { return none }
-    if not line.starts_with("<text") { return Mark { role, at: points(line)[0], text: "" } }
+  var found = List<Mark>(), corners: List<Spot> = [Spot { x: 0.0, y: 0.0 }]
+  for line in @svg.lines() {
+    corner = corners[corners.size - 1]
+    if line.starts_with("<g ") {
+      (x, y) = between(line, "translate(", ")").cut(' ')
+      corners.push(Spot { x: corner.x + float(x), y: corner.y + float(y else "") })
+    } else if line == "</g>" {
+      _ = corners.pop()
+    } else if roles.any(role => line.contains(" class=\"{role}\"")) {
+      is_text = line.starts_with("<text")
+      at = if is_text { spot_in(line, "x", "y") } else { points(line)[0] }
+      found.push(Mark {
+        role: between(line, " class=\"", "\""),
+        at: Spot { x: corner.x + at.x, y: corner.y + at.y },
+        text: if is_text { between(line, ">", "<").replace("&#39;", "'") } else { "" },
+      })
+    }
+  }
 
-    at = Spot { x: float(between(line, " x=\"", "\"")), y: float(between(line, " y=\"", "\"")) }
-    Mark { role, at, text: between(line, ">", "<").replace("&#39;", "'") }
-  })
+  found
+}
+
+fn spot_in(element: Str, x: Str, y: Str) -> Spot {
+  Spot { x: float(between(element, " {x}=\"", "\"")), y: float(between(element, " {y}=\"", "\"")) }
+}
+
+pub fn Ruler.page_corner(self) -> Spot {
+  spot_in(@svg.cut('>').0.replace("mm", ""), "width", "height")
+}
+
+pub fn Ruler.dots(self) -> List<Spot> {
+  @svg.lines().filter(line => line.starts_with("<circle")).map(line => spot_in(line, "cx", "cy"))
 }
 
 // Whether the file's units are real millimetres, and its groups are moved but never resized.

@@ -42,12 +42,10 @@ test "the sheet's working reads the same as the plain text" (lesson: Lesson, sec
   pieces = with_fractions_read(page.marks(roles))
   expect pieces[0].text == section.heading
 
-  // Within a step, each piece is to the right of the one before, or on a lower line.
+  // Each piece is to the right of the one before, or on a lower line.
   for i in 2..pieces.size {
     (from, to) = (pieces[i - 1].at, pieces[i].at)
-    expect pieces[i].role == "step"
-      or to.y - from.y > 3.0
-      or (to.x > from.x and (to.y - from.y).abs() < 1.5)
+    expect to.y - from.y > 3.0 or (to.x > from.x and (to.y - from.y).abs() < 1.5)
   }
 
   words = pieces[1..].map(piece => if piece.role == "step" { "{piece.text}." } else { piece.text })
@@ -68,4 +66,30 @@ test "each cell on the sheet is in its own row, under its own heading" (lesson: 
   }
 
   for row in 1..stacks[0].size { expect stacks[0][row].at.y - stacks[0][row - 1].at.y > 3.5 }
+}
+
+test "each section has its working beside its figure, and they're all on the page" (
+  lesson: Lesson,
+) {
+  page = Ruler.of_svg(svg(problem.solve(lesson.text()), Section.all))
+  figure_roles = ["cell", "grid", "across", "up", "tag", "height", "scale", "axis", "key"]
+  working_roles = ["step", "heading", "prose", "term", "name", "answer"]
+  marks = page.marks(["section"][..] + figure_roles + working_roles)
+  corner = page.page_corner()
+  expect page.is_life_size()
+  expect marks.all(mark => 0.0 < mark.at.x < corner.x and 0.0 < mark.at.y < corner.y)
+
+  headings = marks.filter(mark => mark.role == "section")
+  expect headings.size == Section.all.size
+  for i, section in marks[1..].split_where(mark => mark.role == "section") {
+    top = headings[i].at.y
+    bottom = headings.get(i + 1)?.at.y else corner.y
+    expect section.all(mark => top < mark.at.y < bottom)
+
+    first_step = section.first_where(mark => mark.role == "step") else panic("there's working")
+    expect first_step.at.y < top + 15.0
+    for mark in section {
+      expect (mark.at.x < first_step.at.x) == figure_roles.has(mark.role)
+    }
+  }
 }
