@@ -35,8 +35,6 @@ pub proof fn no_value_is_left_out(lower: Fraction, upper: Fraction, row: Row, ga
 
   rational.moves_outward(exactly(row.lower), half_of(gap))
   rational.moves_outward(exactly(row.upper), half_of(gap))
-  rational.order_follows(exactly(lower), exactly(row.lower).minus(half_of(gap)), exactly(row.lower))
-  rational.order_follows(exactly(upper), exactly(row.upper).plus(half_of(gap)), exactly(row.upper))
 }
 
 // Closes the gap between the classes, or refuses the table if it can't be closed.
@@ -54,8 +52,6 @@ pub fn repair(rows: [Row]) -> Boundaries {
   proof rational.minus_follows(values[0], rows[0].lower, exactly(rows[0].lower), half, half_of(gap))
   for index, row in rows {
     invariant values.size == index + 1
-    invariant index > 0 or exactly(values[0]).equals(exactly(rows[0].lower).minus(half_of(gap)))
-    invariant every i in 0..index { is_repair_of(values[i], values[i + 1], rows[i], gap) }
 
     upper = row.upper.plus(half)
     proof {

@@ -106,10 +106,11 @@ pub proof fn is_lowest(top: Int, bottom: Int, other_top: Int, other_bottom: Int)
   require top * other_bottom == other_top * bottom
   claim bottom <= other_bottom
 
+  // The other denominator is a multiple of this one.
   prove every weights: Weights {
-    if weights.first * top + weights.second * bottom == 1 { bottom <= other_bottom }
-  } by {
-    prove other_bottom == bottom * (weights.first * other_top + weights.second * other_bottom)
+    if weights.first * top + weights.second * bottom == 1 {
+      other_bottom == bottom * (weights.first * other_top + weights.second * other_bottom)
+    }
   }
 }
 

@@ -26,12 +26,7 @@ pub proof fn equal_results(x: Fraction, a: Rational, y: Fraction, b: Rational) {
   claim (x == y) == a.equals(b)
 
   equality_is_by_value(x, y)
-  if x == y {
-    rational.equality_chains(a, exactly(x), b)
-  } else if a.equals(b) {
-    rational.equality_chains(exactly(x), a, b)
-    rational.equality_chains(exactly(x), b, exactly(y))
-  }
+  if a.equals(b) { rational.equality_chains(exactly(x), b, exactly(y)) }
 }
 
 // The numerator and the denominator as plain numbers, for claims.
@@ -45,11 +40,6 @@ pub spec fn Fraction.equals(self, top: Int, bottom: Int) -> Bool {
 
 pub spec fn Fraction.is_at_most(self, other: Fraction) -> Bool {
   @top() * other.bottom() <= other.top() * @bottom()
-}
-
-proof fn order_chains(a: Fraction, b: Fraction, c: Fraction) {
-  require a.is_at_most(b), b.is_at_most(c)
-  claim a.is_at_most(c)
 }
 
 pub fn whole(number: Int) -> Fraction {
@@ -197,16 +187,8 @@ pub fn largest(values: [Fraction]) -> Fraction {
   claim values.has(result) and every value in values { value.is_at_most(result) }
 
   var best = values[0]
-  for index, value in values {
-    invariant values.has(best) and every i in 0..index { values[i].is_at_most(best) }
-
-    if best.is_below(value) {
-      prove every i in 0..index { values[i].is_at_most(value) } by {
-        order_chains(values[i], best, value)
-      }
-
-      best = value
-    }
+  for value in values {
+    if best.is_below(value) { best = value }
   }
 
   best

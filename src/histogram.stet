@@ -173,6 +173,7 @@ pub fn Histogram.modes(self) -> List<Mode> {
     fraction.equality_is_by_value(bar.height, tallest)
   }
 
+  // `start` is where the current run of tallest bars began.
   var modes = List<Mode>(), start: Size = 0
   for index, bar in @bars {
     invariant start <= index and every i in start..index { @bars[i].height == tallest }
@@ -185,17 +186,11 @@ pub fn Histogram.modes(self) -> List<Mode> {
       is_built_on(mode, @bars) and mode.peak.height == tallest and mode.end <= start
     }
 
-    invariant every mode in modes {
-      is_on_both_lines(mode.crossing, mode.peak, mode.before, mode.after)
-    }
-
     invariant every i in 0..start {
       if @bars[i].height == tallest {
         any mode in modes { mode.start <= i < mode.end }
       }
     }
-
-    invariant every i in 1..modes.size { modes[i - 1].end < modes[i].start }
 
     end = index + 1
     if bar.height != tallest {

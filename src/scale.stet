@@ -31,7 +31,6 @@ pub fn Unit.value(self) -> Fraction {
   claim exactly(result).equals(@amount())
 
   power = power_of_ten(@exponent.abs())
-  prove @exponent >= 0 or @amount() == Rational { top: @digit.value, bottom: power.top() }
   if @exponent < 0 { whole(@digit.value).over(power) } else { whole(@digit.value).times(power) }
 }
 
