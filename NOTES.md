@@ -24,5 +24,5 @@ SPEC.md is a short brief, so these were decided here.
 - The quartiles are read at N/4 and 3N/4, and not at (N + 1)/4, from curves whose points are joined by straight lines.
 - Beyond the first and last bars, the mode's construction and the polygon suppose an empty class. The polygon's is as wide as its neighbour, even if that takes it below 0.
 - A value is written as a decimal if that ends, and otherwise as a fraction. A result that's a fraction also gets an estimate, to two places, or more if a class is narrower than 1.
-- Each graph has its own scale, the largest that fits in 16 cm by 13 cm. The axis across is numbered from the first boundary, as in 9.5, 14.5, if that puts more of the other boundaries on ruled lines.
+- Each graph has its own scale, the largest that fits in 16 cm by 13 cm. The axis across is numbered from the first boundary, as in 9.5, 14.5, if that puts more of the other boundaries on ruled lines, even where it then takes a smaller scale to fit.
 - `--out` never overwrites the table that's named as FILE, and is left alone if the table is refused.

@@ -14,6 +14,12 @@ expect described("9.5 29.5 59.5") == "9.5 to 59.5 by 5"
 expect described("1/3 4/3 7/3") == "0.2 to 2.4 by 0.2"
 expect described("1000.001 1000.004") == "1000.001 to 1000.004 by 0.0002"
 
+test "having the marks on lines comes before having the largest scale" {
+  marks = List.filled_by(16, i => whole(10 * i + 5))
+  expect fit(whole(0), whole(160), 16, whole(0)).unit.value() == whole(10)
+  expect fit_marks(whole(0), whole(160), 16, marks).unit.value() == whole(20)
+}
+
 test "an axis covers its values, fits the paper, and uses a good part of it" (
   start: i32,
   length: u32,
