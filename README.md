@@ -34,13 +34,21 @@ It exits with 1 if the table is refused, with 2 for a wrong option or a file tha
 NOTES.md says how ties, empty classes and other odd tables are treated.
 
 ## How far it can be trusted
-**Proved,** for every run that finishes:
-- Adding, subtracting, multiplying, dividing and comparing fractions is exact.
-- In the finished table, each class has some width and ends where the next begins, and the running totals add up.
-- Each bar stands on its class, and its area is its count times a positive number that's the same for all the bars.
-- The lower quartile, the median and the upper quartile are exactly where the rising curve reaches N/4, N/2 and 3N/4.
-- Each mode is exactly on both of its construction lines. Choosing the tallest bar and its neighbours is only tested.
+**Proved,** for every table that's accepted and every run that finishes. The proofs start from the rows as they were read, and end at exact values, before anything is written or drawn.
+- Adding, subtracting, multiplying, dividing and comparing fractions is exact. They're always in lowest terms, so two are equal just when their values are.
+- The finished table has one class for each row, with the count that you gave. The rows all have the same gap between them, and each limit has moved outward by exactly half of it.
+- Each class has some width and ends where the next begins, and the running totals add up.
+- Each bar stands on its class. If the widths differ, its area is its count, and otherwise its height is.
+- Every tallest bar is in exactly one mode's peak, unless there are several bars and all of them tie, when there's no mode. No other bar is. Each mode is exactly on both of its construction lines, which go to the tops of the peak's real neighbours.
+- The polygon goes through the middle of each bar's top, and both of its ends are at 0. How far out they are is only tested.
+- The rising and falling curves have the counts below and above each boundary. The lower quartile, the median and the upper quartile are exactly where the rising curve first reaches N/4, N/2 and 3N/4.
+- On every scale, a centimetre stands for 1, 2 or 5 times a power of ten. A scale covers the range that it's asked for, in the space that it's given. That each graph asks for the right range and space is only tested.
 
-**Checked on every run:** a missing count is a whole number, 0 or more, and the finished table has the median that you gave.
+**Checked on every run:** a missing count is a whole number, 0 or more, and the finished table has any median that you gave.
 
-**Only tested:** reading the table, how far the boundaries move, that a missing count is found whenever there's just one answer, the points of the polygon and of the curves, the scales, the written working, and all of the drawing. The tests measure the SVG of generated tables against the numbers on its axes, and find each construction within 0.002 mm of its printed value.
+**Only tested:**
+- Reading the table and sorting its rows, that a valid table is accepted, and that a missing count is found whenever there's just one answer.
+- The written working. The tests work out every printed equation as a pupil would, check every cell of the finished table, and read both back from the sheet.
+- All of the drawing. The tests measure the SVG against the numbers on its axes, and find each bar, curve and construction within 0.002 mm of where it belongs. They also measure the squares against real centimetres and the printed scale, and check that the constructions are dashed and have their working beside them. They don't render it, so lettering that overlaps in your font could go unnoticed.
+
+The generated tables for those tests have whole-number, decimal and fractional limits, narrow and wide classes, gaps, ties and missing counts.
