@@ -147,3 +147,12 @@ test "a height is drawn in the right place when a millimetre stands for many val
   expect drawn.texts("height")[0] == "N/4 = 326.25"
   expect drawn.is_near_up(drawn.values("level")[0][0].y, 326.25)
 }
+
+test "a height's label doesn't cover the falling curve's points" {
+  drawn = Ruler(curves_of(table_of("0-4 14; 4-8 0; 8-12 5; 12-32 0; 32-36 19; 36-48 29"), ""))
+  for patch in drawn.spots("patch") {
+    for point in drawn.spots("falling")[0] {
+      expect not (patch[0].x < point.x < patch[2].x and patch[0].y < point.y < patch[2].y)
+    }
+  }
+}
