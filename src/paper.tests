@@ -123,3 +123,33 @@ test "a construction leads to its own value, in the ink of its answer" (
   expect inks == drawn.attributes("tag", "fill")
   expect inks == drawn.attributes("answer", "fill")[..inks.size]
 }
+
+// Whether any of the straight line from `a` to `b` is within `margin` of a rectangle. It misses
+// only if it's off to one side, or has all four corners on the same side of it.
+fn touches(a: Spot, b: Spot, corners: [Spot], margin: F64) -> Bool {
+  low = Spot { x: corners[0].x - margin, y: corners[0].y - margin }
+  high = Spot { x: corners[2].x + margin, y: corners[2].y + margin }
+  if max(a.x, b.x) < low.x or min(a.x, b.x) > high.x { return false }
+  if max(a.y, b.y) < low.y or min(a.y, b.y) > high.y { return false }
+
+  sides = rectangle(low, high).map(c => (b.x - a.x) * (c.y - a.y) - (b.y - a.y) * (c.x - a.x))
+  sides.any(side => side <= 0.0) and sides.any(side => side >= 0.0)
+}
+
+test "no lettering covers any of what's plotted" (lesson: Lesson, graph: Graph) {
+  drawn = Ruler.of_lesson(lesson, graph)
+  roles = ["outline", "polygon", "rising", "falling", "diagonal", "level", "drop", "arrow"]
+  lines = roles.flat_map(role => drawn.spots(role))
+
+  // Each step's number is on a dot too, and those come last.
+  dots = drawn.dots()
+  for patch in drawn.spots("patch") {
+    for line in lines {
+      for i in 1..line.size { expect not touches(line[i - 1], line[i], patch, 0.3) }
+    }
+
+    for dot in dots[..dots.size - drawn.texts("step").size] {
+      expect not touches(dot, dot, patch, 0.9)
+    }
+  }
+}
