@@ -49,6 +49,6 @@ NOTES.md says how ties, empty classes and other odd tables are treated.
 **Only tested:**
 - Reading the table and sorting its rows, that a valid table is accepted, and that a missing count is found whenever there's just one answer.
 - The written working. The tests work out every printed equation as a pupil would, check every cell of the finished table, and read both back from the sheet.
-- All of the drawing. The tests measure the SVG against the numbers on its axes, and find each bar, curve and construction within 0.002 mm of where it belongs. They also measure the squares against real centimetres and the printed scale, and check that the constructions are dashed and have their working beside them. They don't render it, so lettering that overlaps in your font could go unnoticed.
+- All of the drawing. The tests measure the SVG against the numbers on its axes, and find each bar, curve and construction within 0.002 mm of where it belongs. They also measure the squares against real centimetres and the printed scale, and check that the constructions are dashed and have their working beside them, and that no label covers a line or a point. They don't render it, so lettering that overlaps in your font could go unnoticed.
 
 The generated tables for those tests have whole-number, decimal and fractional limits, narrow and wide classes, gaps, ties and missing counts.

@@ -59,7 +59,7 @@ pub fn histogram_of(data: Distribution, variable: Str) -> Drawing {
 // that the arithmetic gives.
 fn plot(edit sheet: Paper, role: Str, points: [Point], color: Str) {
   sheet.join(points, Pen { role, color, width: 0.55 })
-  for point in points { sheet.drawing.dot(sheet.spot(point), 0.7, color) }
+  for point in points { sheet.dot(point, 0.7, color) }
 }
 
 pub fn polygon_of(data: Distribution, variable: Str) -> Drawing {
@@ -87,26 +87,24 @@ pub fn curves_of(data: Distribution, variable: Str) -> Drawing {
     sheet.drop_from(reading.point(), tag, written.ink)
   }
 
-  last_drop = sheet.spot(readings[readings.size - 1].point()).x
-  for reading in readings { label_height(edit sheet, reading, last_drop) }
+  for reading in readings { label_height(edit sheet, reading) }
 
   sheet.add_key("rising (less than)", blue)
   sheet.add_key("falling (more than)", orange)
   sheet.finish()
 }
 
-// Writes a construction's height above its level line, or if that's too short, clear of all the
-// drops.
-fn label_height(edit sheet: Paper, reading: Reading, last_drop: F64) {
+// Writes a construction's height above its level line, or if there's no room there, beyond its end.
+fn label_height(edit sheet: Paper, reading: Reading) {
   written = notation(reading.quartile)
   text = "{written.height} = {exact(reading.height)}"
   font = Font { size: 3.1, color: written.ink.color, is_bold: true }
   corner = sheet.spot(reading.point())
-  left = sheet.origin.x + 1.5
-  at = if left + font.width_of(text) < corner.x {
-    Spot { x: left, y: corner.y - 1.3 }
+  above = sheet.room_for(Spot { x: sheet.origin.x + 1.5, y: corner.y - 1.3 }, text, font)
+  at = if above.x + font.width_of(text) < corner.x {
+    above
   } else {
-    Spot { x: last_drop + 2.5, y: corner.y + 1.0 }
+    sheet.room_for(Spot { x: corner.x + 2.5, y: corner.y + 1.0 }, text, font)
   }
 
   sheet.label("height", at, text, font, :start)

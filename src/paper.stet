@@ -9,6 +9,7 @@ import ./typeset
 
 const square = 10.0  // millimetres
 const caption_height = 7.0
+const clearance = 0.3  // between a label and whatever is plotted
 const number_font = Font { size: 3.0 }
 const tag_font = Font { size: 3.3, is_bold: true }
 
@@ -29,11 +30,32 @@ data Tag { x: F64, text: Text, ink: Ink }
 
 fn Tag.half_width(self) -> F64 { tag_font.width_of(@text) / 2.0 + 1.5 }
 
+// A straight piece of a plotted line, or a dot if both its ends are the same. `radius` is half of
+// its thickness.
+data Stroke { from: Spot, to: Spot, radius: F64 }
+
+// Returns the left and right ends of the part that comes close to the strip from `top` to `bottom`.
+fn Stroke.span_in(self, top: F64, bottom: F64) -> (F64, F64)? {
+  reach = @radius + clearance
+  (from, to) = (@from, @to)
+  low = max(min(from.y, to.y), top - reach)
+  high = min(max(from.y, to.y), bottom + reach)
+  if low > high { return none }
+
+  (a, b) = if from.y == to.y { (from.x, to.x) } else { (@x_at(low), @x_at(high)) }
+  (min(a, b) - reach, max(a, b) + reach)
+}
+
+fn Stroke.x_at(self, y: F64) -> F64 {
+  @from.x + (@to.x - @from.x) * (y - @from.y) / (@to.y - @from.y)
+}
+
 // `origin` is where the axes meet.
 pub type Paper {
   across: Axis,
   up: Axis,
   pub readonly origin: Spot,
+  strokes: List<Stroke> = [],
   tags: List<Tag> = [],
   keys: List<(Text, Text)> = [],
   pub drawing: Drawing,
@@ -79,7 +101,17 @@ fn millimetres(squares: Fraction) -> F64 {
 }
 
 pub fn Paper.join(edit self, points: [Point], pen: Pen) {
-  @drawing.line(points.map(point => @spot(point)), pen)
+  spots = points.map(point => @spot(point))
+  @drawing.line(spots, pen)
+  for i in 1..spots.size {
+    @strokes.push(Stroke { from: spots[i - 1], to: spots[i], radius: pen.width / 2.0 })
+  }
+}
+
+pub fn Paper.dot(edit self, point: Point, radius: F64, color: Str) {
+  at = @spot(point)
+  @drawing.dot(at, radius, color)
+  @strokes.push(Stroke { from: at, to: at, radius })
 }
 
 pub fn dashed(role: Str, ink: Ink) -> Pen {
@@ -89,25 +121,43 @@ pub fn dashed(role: Str, ink: Ink) -> Pen {
 // Draws a dashed line from `point` down to the axis, and writes `text` under where it lands. These
 // have to be added from left to right.
 pub fn Paper.drop_from(edit self, point: Point, text: Str, ink: Ink) {
-  top = @spot(point)
-  foot = @spot(Point { x: point.x, y: whole(0) })
-  @drawing.line([top, foot], dashed("drop", ink))
-  @drawing.dot(top, 0.9, ink.color)
+  landing = Point { x: point.x, y: whole(0) }
+  @join([point, landing], dashed("drop", ink))
+  @dot(point, 0.9, ink.color)
+  foot = @spot(landing)
   barbs = foot.y - 2.4
   arrow = [foot, Spot { x: foot.x - 0.9, y: barbs }, Spot { x: foot.x + 0.9, y: barbs }]
   @drawing.shape("arrow", arrow, ink.color)
   @tags.push(Tag { x: foot.x, text, ink })
 }
 
-// Writes on a white patch, so that no line runs through the text.
-pub fn Paper.label(edit self, role: Str, at: Spot, text: Str, font: Font, anchor: Anchor) {
+// The top left and bottom right corners of the patch behind a label.
+fn patch_for(at: Spot, text: Str, font: Font, anchor: Anchor) -> (Spot, Spot) {
   width = font.width_of(text)
   right = at.x + width * anchor.share_after
-  patch = rectangle(
+  (
     Spot { x: right - width - 0.3, y: at.y - font.size * 0.85 },
     Spot { x: right + 0.3, y: at.y + font.size * 0.2 },
   )
-  @drawing.shape("patch", patch, "white", 0.9)
+}
+
+// Returns the first place, going right from `at`, where a label can start and cover nothing that
+// has been plotted.
+pub fn Paper.room_for(self, at: Spot, text: Str, font: Font) -> Spot {
+  (from, to) = patch_for(at, text, font, :start)
+  spans = @strokes.filter_map(stroke => stroke.span_in(from.y, to.y))
+  var shift = 0.0
+  for (left, right) in spans.sorted_by(span => span.0) {
+    if left < to.x + shift { shift = max(shift, right - from.x) }
+  }
+
+  Spot { x: at.x + shift, y: at.y }
+}
+
+// Writes on a white patch, so that the grid doesn't run through the text.
+pub fn Paper.label(edit self, role: Str, at: Spot, text: Str, font: Font, anchor: Anchor) {
+  (from, to) = patch_for(at, text, font, anchor)
+  @drawing.shape("patch", rectangle(from, to), "white", 0.9)
   @drawing.write(role, at, text, font, anchor)
 }
 
