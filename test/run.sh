@@ -31,5 +31,9 @@ expect_text err 'the missing count works out to 5.9'
 expect_exit 2 "$PROGRAM" missing
 expect_text err 'no such file or folder'
 
+ln -s loop loop
+expect_exit 3 "$PROGRAM" marks --out loop
+expect_text err "can't write the output"
+
 expect_exit 0 "$PROGRAM" --help
 expect_text out usage
