@@ -1,5 +1,5 @@
 // These tests run the real main on a simulated machine.
-import server/scenarios { CommandResult, read_file, run_command, write_file }
+import server/scenarios { CommandResult, main_host, read_file, run_command, write_file }
 
 const marks = "median: 27.5\n10-19 3\n20-29 5\n30-39 ?\n"
 
@@ -44,6 +44,16 @@ test "files that can't be read or written" with scenarios {
     expect run_command("binary")
       == CommandResult { exit_code: 2, stderr: "ogive: the table isn't UTF-8 text\n" }
     expect run_command("marks -o nowhere/sheet").exit_code == 3
+  })
+}
+
+test "whatever is wrong with the output, and wherever the table is from, it exits with 3"
+    with scenarios {
+  with_tool(() => {
+    main_host().edit_disk(disk => { disk.denied = ["closed"] })
+    out = each("nowhere/sheet", "old/sheet", ".", "closed", "n".repeat(300))
+    ended = run_command("{each("marks", "")} -o {out}", input: marks)
+    expect ended.exit_code == 3 and ended.stderr.starts_with("ogive: can't write the output: ")
   })
 }
 
