@@ -20,14 +20,18 @@ Options is cli.Cli { file as "FILE", out as "-o --out", only as "--only" }
 type Failure = refused(Text) | bad_input(Text) | write_failed(Text)
 
 fn read_table(options: Options) -> Text {
+  bytes = io.reader_or_stdin(options.file?.path()).read_all()
+  bytes.into_text() else fail Failure.bad_input("the table isn't UTF-8 text")
+}
+
+fn write_output(options: Options, output: Str) {
   if options.file is some(file) and options.out is some(out) {
     if io.is_same_file(file.path(), out.path()) {
       fail Failure.bad_input("--out would overwrite the table")
     }
   }
 
-  bytes = io.reader_or_stdin(options.file?.path()).read_all()
-  bytes.into_text() else fail Failure.bad_input("the table isn't UTF-8 text")
+  io.save_or_print(options.out?.path(), add => add(output))
 }
 
 fn run(options: Options) {
@@ -40,7 +44,7 @@ fn run(options: Options) {
     sheet.svg(solved, chosen)
   }
 
-  io.save_or_print(options.out?.path(), add => add(output)) catch e {
+  write_output(options, output) catch io.Error(e) {
     fail Failure.write_failed("can't write the output: {e}")
   }
 }
