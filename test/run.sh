@@ -31,6 +31,10 @@ expect_text err 'the missing count works out to 5.9'
 expect_exit 2 "$PROGRAM" missing
 expect_text err 'no such file or folder'
 
+cp marks only_copy
+expect_exit 2 "$PROGRAM" --out only_copy < only_copy
+cmp marks only_copy
+
 ln -s loop loop
 expect_exit 3 "$PROGRAM" marks --out loop
 expect_text err "can't write the output"
