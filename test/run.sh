@@ -35,6 +35,36 @@ cp marks only_copy
 expect_exit 2 "$PROGRAM" --out only_copy < only_copy
 cmp marks only_copy
 
+# However the table gets in, and whichever of its names --out has, it's kept.
+ln -s only_copy soft
+ln only_copy hard
+for name in only_copy ./only_copy "$PWD/only_copy" soft hard; do
+  for command in \
+    '"$0" only_copy --out "$1"' \
+    '"$0" soft --out "$1"' \
+    '"$0" --out "$1" < only_copy' \
+    '"$0" /dev/stdin --out "$1" < only_copy' \
+    'cat only_copy | "$0" --out "$1"' \
+    'cat only_copy | "$0" /dev/stdin --out "$1"'
+  do
+    expect_exit 2 sh -c "$command" "$PROGRAM" "$name"
+    expect_text err 'would overwrite the table'
+    cmp marks "$name"
+  done
+done
+
+# Any other output is written, even a file of the table's size, or a pipe.
+tr 3 4 < marks > other
+expect_exit 0 "$PROGRAM" --out other < marks
+expect_text other '</svg>'
+expect_exit 0 "$PROGRAM" --out /dev/stdout < marks
+expect_text out '</svg>'
+mkfifo pipe
+timeout 30 cat pipe > piped &
+expect_exit 0 timeout 30 "$PROGRAM" --out pipe < marks
+wait
+expect_text piped '</svg>'
+
 ln -s loop loop
 expect_exit 3 "$PROGRAM" marks --out loop
 expect_text err "can't write the output"
