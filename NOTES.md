@@ -25,4 +25,4 @@ SPEC.md is a short brief, so these were decided here.
 - Beyond the first and last bars, the mode's construction and the polygon suppose an empty class. The polygon's is as wide as its neighbour, even if that takes it below 0.
 - A value is written as a decimal if that ends, and otherwise as a fraction. A result that's a fraction also gets an estimate, to two places, or more if a class is narrower than 1.
 - Each graph has its own scale, the largest that fits in 16 cm by 13 cm. The axis across is numbered from the first boundary, as in 9.5, 14.5, if that puts more of the other boundaries on ruled lines, even where it then takes a smaller scale to fit.
-- `--out` never overwrites the table that's named as FILE, and is left alone if the table is refused.
+- `--out` never overwrites a file that holds exactly the table that was read, whether that came from FILE or from standard input. It's also left alone if the table is refused.

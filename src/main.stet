@@ -24,14 +24,18 @@ fn read_table(options: Options) -> Text {
   bytes.into_text() else fail Failure.bad_input("the table isn't UTF-8 text")
 }
 
-fn write_output(options: Options, output: Str) {
-  if options.file is some(file) and options.out is some(out) {
-    if io.is_same_file(file.path(), out.path()) {
-      fail Failure.bad_input("--out would overwrite the table")
-    }
+// This goes by what's in the file, since a table that came through a pipe has no name to compare.
+fn holds_table(path: Path, text: Str) -> Bool {
+  stat = io.stat(path) else return false
+  stat.kind is :file and stat.size == text.size and io.read(path) == text.bytes
+}
+
+fn write_output(out: Path?, output: Str, table_text: Str) {
+  if out is some(path) and holds_table(path, table_text) {
+    fail Failure.bad_input("--out would overwrite the table")
   }
 
-  io.save_or_print(options.out?.path(), add => add(output))
+  io.save_or_print(out, add => add(output))
 }
 
 fn run(options: Options) {
@@ -44,7 +48,7 @@ fn run(options: Options) {
     sheet.svg(solved, chosen)
   }
 
-  write_output(options, output) catch io.Error(e) {
+  write_output(options.out?.path(), output, text) catch io.Error(e) {
     fail Failure.write_failed("can't write the output: {e}")
   }
 }
