@@ -22,6 +22,7 @@ expect repaired("7") == "line 1: the class 7 has no width"
 expect repaired("0-9 20-29 30-39").starts_with("line 2: the gap of 11 between 0–9 and 20–29 can't")
 expect repaired("0-10 10-20 21-30").starts_with("line 3: the gap of 1 between 10–20 and 21–30")
 expect repaired("0-10 20-30").starts_with("line 2: the gap of 10 between 0–10 and 20–30 can't")
+expect repaired("1.50-1.54 1.60-1.64").starts_with("line 2: the gap of 0.06 between 1.5–1.54 and")
 
 test "each whole-number class becomes as wide as the number of values in it" (
   start: i16,
