@@ -1,4 +1,5 @@
 import ./entry
+import ./lessons { Lesson }
 
 // Takes classes with spaces between them, and returns their boundaries or the refusal.
 fn repaired(classes: Str) -> Text {
@@ -12,6 +13,8 @@ expect repaired("10-19 20-24 25-39") == "9.5 19.5 24.5 39.5"
 expect repaired("25-39 10-19 20-24") == "9.5 19.5 24.5 39.5"
 expect repaired("1.0-1.4 1.5-1.9") == "0.95 1.45 1.95"
 expect repaired("100-190 200-290") == "95 195 295"
+expect repaired("0.1 0.3 0.5") == "0 0.2 0.4 0.6"
+expect repaired("3-3.5 4-4.5") == "2.75 3.75 4.75"
 expect repaired("0 1 2-4") == "−0.5 0.5 1.5 4.5"
 expect repaired("10-19") == "10 19"
 
@@ -38,4 +41,19 @@ test "each whole-number class becomes as wide as the number of values in it" (
   }
 
   expect repaired(classes) == expected.join(" ")
+}
+
+// The gaps that remain are all the same, so comparing them doesn't give this away. Classes of one
+// value are tried above: 0.1, 0.3, 0.5 could be a whole table.
+test "a table with every other class left out is refused, whatever its units" (given: Lesson) {
+  lesson = Lesson { ..given, has_equal_widths: true, has_gaps: true }
+  if lesson.size() < 3 or lesson.limits(0).0 == lesson.limits(0).1 { return }
+
+  var kept = List<Text>()
+  for i in 0..lesson.size() by 2 {
+    (lower, upper) = lesson.limits(i)
+    kept.push("{exact(lower)}–{exact(upper)}")
+  }
+
+  expect repaired(kept.join(" ")).ends_with("add it with a count of 0")
 }
