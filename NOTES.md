@@ -17,7 +17,7 @@ SPEC.md is a short brief, so these were decided here.
 
 ## Other rules
 - Classes that overlap are refused, as are a class with no width, an open class such as "60+", and a table whose counts are all 0.
-- A gap above 1 is repaired only if it's narrower than the classes beside it. So 100-190, 200-290 is repaired, and 0-10, 20-30 is refused.
+- A gap above 1 is repaired only if it's narrower than the classes beside it. So 100-190, 200-290 is repaired, and 0-10, 20-30 is refused. A gap of 1 or less is repaired unless it's wider than a class beside it that has more than one value. So 3-3.5, 4-4.5 is repaired, and 1.50-1.54, 1.60-1.64 is refused.
 - A table of one class has no gap to go by, so its limits are taken as its boundaries.
 - If a median is given and no count is missing, it has to be exactly the table's median.
 - A missing count is refused if the median doesn't settle it, which happens when the median is the midpoint of that count's class.

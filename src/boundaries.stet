@@ -111,9 +111,13 @@ fn common_gap(rows: [Row]) -> Fraction {
   smallest
 }
 
-// A gap above 1 can come from rounding, as in 100-190 and 200-290. But if a neighbouring class
-// would fit in it, as with 0-10 and 20-30, it's far likelier that a class was left out.
+// A gap is the step that the values were rounded to, as in 100-190 and 200-290, so a class of more
+// than one value is at least that wide. If a neighbouring class would fit in a gap above 1, as with
+// 0-10 and 20-30, it's also far likelier that a class was left out.
 fn is_hole(gap: Fraction, before: Row, after: Row) -> Bool {
-  whole(1).is_below(gap)
-    and [before, after].any(row => not gap.is_below(row.upper.minus(row.lower)))
+  [before, after].any(row => {
+    width = row.upper.minus(row.lower)
+    if whole(1).is_below(gap) { return not gap.is_below(width) }
+    not width.is_zero() and width.is_below(gap)
+  })
 }
