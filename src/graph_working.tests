@@ -47,6 +47,13 @@ test "a quartile is worked in full" {
 
 expect curve_steps(table_of("0-5 2; 5-10 0; 10-15 2"))[2].plain_text(3).contains("as far as 10.")
 
+test "an estimate has enough places for the narrowest class, or for a low bar" {
+  expect curve_steps(table_of("0-0.01 3; 0.01-5 1"))[1].plain_text(2).contains("1/300 ≈ 0.0033\n")
+  expect histogram_steps(table_of("0-1000 1; 1000-4000 1"))[0]
+    .plain_text(1)
+    .contains("1/3000 ≈ 0.000333\n")
+}
+
 test "each printed formula works out to the answer below it" (sample: Sample) {
   data = sample.data()
   for step in histogram_steps(data) + curve_steps(data) {
