@@ -3,7 +3,8 @@
 ## Open questions about the spec
 SPEC.md is a short brief, so these were decided here.
 - **What if the gaps between classes differ,** as in 10-19, 20-29, 40-49? That's usually a row that was left out, so the table is refused, and no class is invented.
-- **What if the rising curve is level at the height that's wanted,** because a class is empty? Books differ. The value is the first point that the ruler meets, and the working says so.
+- **What if equal gaps could be rounding, or classes that were left out?** The table can't say which, so the rule under "Other rules" guesses. It repairs 10-19, 25-39 and 1.50-1.55, 1.60-1.65, though each may lack a row, and it refuses the single values 10, 20, 30, though they may be complete. A setting that gave the gap would settle it.
+- **What if the rising curve is level at the height that's wanted,** because a class is empty? Books differ. The value is the first point that the ruler meets, and the working says so. So 0-10 4, 10-20 ?, 20-30 4 with a median of 20 is refused, and so is 0-10 4, 10-20 0, 20-30 ? with a median of 15, which a book that takes the middle of the level stretch would accept.
 - **What if several bars tie for tallest?** Each gives a mode, and neighbours that tie count as one wide bar. If there are several bars and all of them tie, there's no mode.
 - **What if the given median was rounded,** so that the missing count is only nearly whole? It's refused, as the spec says.
 

@@ -11,7 +11,7 @@ Build it with `stet build`, which writes tmp/main. Then:
 
 `--only` keeps one section, and can be repeated: `totals`, `histogram`, `polygon` or `curves`. `--text` gives just the working, as plain text. The SVG is measured in millimetres, so at 100% its squares are real centimetres. The whole sheet is long, but one section usually fits on A4 on its side.
 
-It exits with 1 if the table is refused, with 2 for a wrong option or a file that can't be read, and with 3 if the output can't be written.
+It exits with 1 if the table is refused, with 2 for a wrong option, a file that can't be read or an `--out` that would overwrite the table, and with 3 if the output can't be written.
 
 ## Writing a table
     title: Marks in the spring test
@@ -27,7 +27,7 @@ It exits with 1 if the table is refused, with 2 for a wrong option or a file tha
 
 - Each row has a class and its count, with spaces, a tab, a comma, a semicolon, a colon or `|` between them. Rows can be in any order, and a line that starts with `#` is a comment.
 - A class is `10-19`, `-5 to 0`, or a single value such as `3`. Limits and the median can be decimals, or fractions such as `98/3`.
-- If there's the same gap between all the classes, each limit moves outward by half of it, so 10-29 becomes 9.5–29.5.
+- If there's the same gap between all the classes, each limit moves outward by half of it, so 10-29 becomes 9.5–29.5. If the gaps differ, or are so wide that a class seems to be missing, the table is refused.
 - One count can be `?` or `x`, if you give the `median`. It's accepted only if it works out to a whole number, 0 or more. The settings are otherwise optional.
 - If the widths differ, a bar's height is its frequency density, and the mode is in the tallest bar, which may not have the largest count.
 
@@ -47,8 +47,9 @@ NOTES.md says how ties, empty classes and other odd tables are treated.
 **Checked on every run:** a missing count is a whole number, 0 or more, and the finished table has any median that you gave.
 
 **Only tested:**
-- Reading the table and sorting its rows, that a valid table is accepted, and that a missing count is found whenever there's just one answer.
-- The written working. The tests work out every printed equation as a pupil would, check every cell of the finished table, and read both back from the sheet.
+- Reading the table and sorting its rows, that a valid table is accepted, telling a gap from a class that was left out, and that a missing count is found whenever there's just one answer.
+- That `--out` doesn't overwrite the table.
+- The written working, and its rounded estimates. The tests work out every printed equation as a pupil would, check every cell of the finished table, and read both back from the sheet.
 - All of the drawing. The tests measure the SVG against the numbers on its axes, and find each bar, curve and construction within 0.002 mm of where it belongs. They also measure the squares against real centimetres and the printed scale, and check that the constructions are dashed and have their working beside them, and that no label covers a line or a point. They don't render it, so lettering that overlaps in your font could go unnoticed.
 
 The generated tables for those tests have whole-number, decimal and fractional limits, narrow and wide classes, gaps, ties and missing counts.
