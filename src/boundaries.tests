@@ -27,6 +27,19 @@ expect repaired("0-10 10-20 21-30").starts_with("line 3: the gap of 1 between 10
 expect repaired("0-10 20-30").starts_with("line 2: the gap of 10 between 0–10 and 20–30 can't")
 expect repaired("1.50-1.54 1.60-1.64").starts_with("line 2: the gap of 0.06 between 1.5–1.54 and")
 
+// Only the class after the gap is too narrow for it, and then only the class before.
+expect repaired("1.40-1.54 1.60-1.64").starts_with("line 2: the gap of 0.06 between 1.4–1.54 and")
+expect repaired("1.50-1.54 1.60-1.74").starts_with("line 2: the gap of 0.06 between 1.5–1.54 and")
+
+// The wide class is 30 units across, and the other one is `narrow`. The gap is 6.
+test "a gap is refused if it's wider than the class on either side of it" {
+  unit = each("/1", "/10", "/100")  // The gap is above 1 only in the first of these.
+  narrow = each(1..=12)
+  (before, after) = each((narrow, 30), (30, narrow))
+  found = repaired("0-{before}{unit} {before + 6}{unit}-{before + 6 + after}{unit}")
+  expect found.starts_with("line 2: the gap of") == (narrow < 6 or (narrow == 6 and unit == "/1"))
+}
+
 test "each whole-number class becomes as wide as the number of values in it" (
   start: i16,
   first: u8,
