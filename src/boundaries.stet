@@ -1,9 +1,9 @@
 // Turns the limits that the teacher wrote into class boundaries that touch.
-import ./entry { Row }
+import ./entry { Gap, Row }
 import ./fraction { Fraction, whole }
 import ./numerals { exact }
 import ./rational { Rational, exactly, integer }
-import ./refusal { at_line }
+import ./refusal { Refusal, at_line }
 
 // Class i runs from `values[i]` to `values[i + 1]`, so the classes can't overlap or leave a gap.
 // `gap` is what there was between them before the repair.
@@ -12,9 +12,11 @@ pub type Boundaries { pub readonly values: List<Fraction>, pub readonly gap: Fra
   // Every class has some width.
   claim every i in 1..@values.size { @values[i - 1].is_below(@values[i]) }
 
-// Whether `gap` is what the teacher left between each class and the next. One class has no gap.
-pub spec fn is_gap_of(gap: Fraction, rows: [Row]) -> Bool {
-  gap.top() >= 0 and (rows.size > 1 or gap.top() == 0) and every i in 1..rows.size {
+// Whether `gap` is what the teacher left between each class and the next, and is any that was
+// given. One class has no gap unless it's given.
+pub spec fn is_gap_of(gap: Fraction, rows: [Row], given: Gap?) -> Bool {
+  is_as_given = if given is some(stated) { gap == stated } else { rows.size > 1 or gap.top() == 0 }
+  gap.top() >= 0 and is_as_given and every i in 1..rows.size {
     exactly(gap).equals(exactly(rows[i].lower).minus(exactly(rows[i - 1].upper)))
   }
 }
@@ -38,15 +40,17 @@ pub proof fn no_value_is_left_out(lower: Fraction, upper: Fraction, row: Row, ga
 }
 
 // Closes the gap between the classes, or refuses the table if it can't be closed.
-pub fn repair(rows: [Row]) -> Boundaries {
+pub fn repair(rows: [Row], given: Gap?) -> Boundaries {
   require rows.size > 0
   claim if succeeds {
-    result.values.size == rows.size + 1 and is_gap_of(result.gap, rows) and every i, row in rows {
-      is_repair_of(result.values[i], result.values[i + 1], row, result.gap)
-    }
+    result.values.size == rows.size + 1
+      and is_gap_of(result.gap, rows, given)
+      and every i, row in rows {
+        is_repair_of(result.values[i], result.values[i + 1], row, result.gap)
+      }
   }
 
-  gap = common_gap(rows)
+  gap = if given is some(stated) { confirm_gap(rows, stated) } else { guess_gap(rows) }
   half = gap.half()
   var values: List<Fraction> = [rows[0].lower.minus(half)]
   proof rational.minus_follows(values[0], rows[0].lower, exactly(rows[0].lower), half, half_of(gap))
@@ -84,17 +88,35 @@ proof fn halves_meet(middle: Fraction, from: Fraction, to: Fraction, gap: Fracti
   )
 }
 
-// Returns the gap between one class and the next, which has to be the same all the way along.
-fn common_gap(rows: [Row]) -> Fraction {
-  claim if succeeds { is_gap_of(result, rows) }
+// Returns the gap that was given, if it's what there is between each class and the next.
+fn confirm_gap(rows: [Row], given: Gap) -> Fraction {
+  claim if succeeds { is_gap_of(result, rows, given) }
+
+  for i in 1..rows.size {
+    gap = rows[i].lower.minus(rows[i - 1].upper)
+    if gap.is_negative() { fail overlap(rows[i - 1], rows[i]) }
+    if gap != given {
+      fail at_line(
+        rows[i].line_number,
+        "the gap between {rows[i - 1].label()} and {rows[i].label()} is {exact(gap)}, but you gave "
+          + "a gap of {exact(given)}",
+      )
+    }
+  }
+
+  given
+}
+
+// Returns the gap between one class and the next, which has to be the same all the way along, and
+// mustn't look like a class that was left out.
+fn guess_gap(rows: [Row]) -> Fraction {
+  claim if succeeds { is_gap_of(result, rows, none) }
 
   if rows.size == 1 { return whole(0) }
 
   gaps = List.filled_by(rows.size - 1, i => rows[i + 1].lower.minus(rows[i].upper))
   for i, gap in gaps {
-    if gap.is_negative() {
-      fail at_line(rows[i + 1].line_number, "{rows[i + 1].label()} overlaps {rows[i].label()}")
-    }
+    if gap.is_negative() { fail overlap(rows[i], rows[i + 1]) }
   }
 
   smallest = fraction.smallest(gaps)
@@ -109,6 +131,10 @@ fn common_gap(rows: [Row]) -> Fraction {
   }
 
   smallest
+}
+
+fn overlap(before: Row, after: Row) -> Refusal {
+  at_line(after.line_number, "{after.label()} overlaps {before.label()}")
 }
 
 // A gap is the step that the values were rounded to, as in 100-190 and 200-290, so a class of more

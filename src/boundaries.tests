@@ -2,9 +2,9 @@ import ./entry
 import ./lessons { Lesson }
 
 // Takes classes with spaces between them, and returns their boundaries or the refusal.
-fn repaired(classes: Str) -> Text {
-  rows = entry.parse(classes.words().map(class => "{class} 1").join("\n")).rows
-  boundaries = repair(rows) catch e { return e.message }
+fn repaired(classes: Str, setting: Str = "") -> Text {
+  entered = entry.parse(classes.words().map(class => "{class} 1\n").join("") + setting)
+  boundaries = repair(entered.rows, entered.gap) catch e { return e.message }
   boundaries.values.map(value => exact(value)).join(" ")
 }
 
@@ -69,4 +69,49 @@ test "a table with every other class left out is refused, whatever its units" (g
   }
 
   expect repaired(kept.join(" ")).ends_with("add it with a count of 0")
+}
+
+// With a gap that's given, nothing is guessed.
+expect repaired("10 20 30", "gap: 10") == "5 15 25 35"
+expect repaired("30 10 20", "gap: 10.0") == "5 15 25 35"
+expect repaired("0-10 20-30", "gap: 10") == "−5 15 35"
+expect repaired("1.50-1.54 1.60-1.64", "gap: 0.06") == "1.47 1.57 1.67"
+expect repaired("0 1/3", "gap: 2/6") == "−1/6 1/6 0.5"
+expect repaired("0-10 10-15", "gap: {each("0", "-0")}") == "0 10 15"
+expect repaired("10-19", "gap: 1") == "9.5 19.5"
+expect repaired("10-19", "gap: 0") == "10 19"
+expect repaired("7", "gap: 1") == "6.5 7.5"
+
+expect repaired("10-19 25-39", "gap: 1")
+  == "line 2: the gap between 10–19 and 25–39 is 6, but you gave a gap of 1"
+
+expect repaired("10-19 20-29", "gap: 0")
+  == "line 2: the gap between 10–19 and 20–29 is 1, but you gave a gap of 0"
+
+// The first two that are wrong are named, whatever is wrong further on.
+expect repaired("{each("50-59", "35-49")} 29-39 20-29 10-19", "gap: 1")
+  == "line 2: the gap between 20–29 and 29–39 is 0, but you gave a gap of 1"
+
+expect repaired("0-10 5-15", "gap: {each(0, 5)}") == "line 2: 5–15 overlaps 0–10"
+expect repaired("0-10 10 10-20", "gap: 0") == "line 2: the class 10 has no width"
+expect repaired("7", "gap: 0") == "line 1: the class 7 has no width"
+
+test "with the gap given, a row that's dropped from the middle is always noticed" (
+  given: Lesson,
+  pick: u8,
+) {
+  lesson = Lesson { ..given, gives_gap: true }
+  if lesson.size() < 3 { return }
+
+  var classes = List.filled_by(lesson.size(), i => {
+    (lower, upper) = lesson.limits(i)
+    "{exact(lower)}–{exact(upper)}"
+  })
+
+  dropped = 1 + Int(pick) % (lesson.size() - 2)
+  _ = classes.remove(dropped)
+  hole = lesson.gap().plus(lesson.width(dropped))
+  found = repaired(classes.join(" "), "gap: {exact(lesson.gap())}")
+  expect found.starts_with("line {dropped + 1}: the gap between ")
+  expect found.ends_with(" is {exact(hole)}, but you gave a gap of {exact(lesson.gap())}")
 }

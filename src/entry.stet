@@ -8,10 +8,14 @@ import ./refusal { Refusal, at_line }
 // A class with its limits as they were written. Its count is none if it's missing.
 pub data Row { line_number: Int, lower: Fraction, upper: Fraction, count: Nat? }
 
+// What there is between the end of one class and the start of the next.
+pub type Gap = Fraction where not it.is_negative()
+
 pub data Entry {
   title: Text? = none,
   variable: Text? = none,  // what was measured, such as "Height (cm)"
   median: Fraction? = none,
+  gap: Gap? = none,
   rows: List<Row> = [],  // lowest class first, in whatever order they were written
 }
 
@@ -46,11 +50,18 @@ fn Entry.set(edit self, line_number: Int, name: Str, value: Str) {
         else fail at_line(line_number, "the median has to be a number, such as 32.5 or 98/3")
       replace(edit @median, median) is not none
     }
-    else => fail at_line(line_number, "the settings are title, variable and median")
+    "gap" => {
+      gap = parse_gap(value)
+        else fail at_line(line_number, "the gap has to be a number, 0 or more, such as 1 or 0.1")
+      replace(edit @gap, gap) is not none
+    }
+    else => fail at_line(line_number, "the settings are title, variable, median and gap")
   }
 
   if was_set { fail at_line(line_number, "the {name} is given twice") }
 }
+
+fn parse_gap(text: Str) -> Gap? { Gap.of(try numerals.parse(text)) }
 
 fn parse_row(line_number: Int, line: Str) -> Row {
   unreadable = at_line(line_number, "expected a class and its count, such as 10-19 7")

@@ -12,17 +12,22 @@ expect described(each("-10--5 2", "-10 to -5 2", "−10 - −5 2")) == "−10 to
 expect described("\u{feff}# Shoes\r\n\r\n3 1\r\n3.5-4.5 ?\r\n5-6 x") == "3: 1, 3.5–4.5: ?, 5–6: ?"
 
 test "settings" {
-  entry = parse("Title: Test 2: marks\nvariable : Mark\n0-10 4\nmedian: 5")
+  entry = parse("Title: Test 2: marks\nvariable : Mark\n0-10 4\nmedian: 5\nGap : 20/2")
   expect entry.title == "Test 2: marks"
   expect entry.variable == "Mark"
   expect entry.median == whole(5)
+  expect entry.gap == whole(10)
 }
 
 expect described(each("", "title: Empty")) == "the table has no classes"
 expect described("0-1 1\n9-5 1") == "line 2: the class ends before it begins"
 expect described("median: 1\nmedian: 1") == "line 2: the median is given twice"
 expect described("median: ?") == "line 1: the median has to be a number, such as 32.5 or 98/3"
-expect described("mean: 4") == "line 1: the settings are title, variable and median"
+expect described("mean: 4") == "line 1: the settings are title, variable, median and gap"
+expect described("gap: 1\n0-9 1\ngap: {each(1, 2)}") == "line 3: the gap is given twice"
+
+expect described("0-9 1\ngap: {each("-1", "−0.5", "-1/3", "", "?", "ten", "1/0", "1 cm")}")
+  == "line 2: the gap has to be a number, 0 or more, such as 1 or 0.1"
 
 expect described(each("10-19", "60+ 4", "10- 4", "10 19 4", "0-9 1,200", "Marks, Pupils", ", 4"))
   == "line 1: expected a class and its count, such as 10-19 7"

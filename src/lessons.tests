@@ -27,6 +27,7 @@ pub data Lesson {
   stretch: Stretch = :narrow,
   has_equal_widths: Bool = false,
   has_gaps: Bool = false,  // of one step, as in 10-19, 20-29
+  gives_gap: Bool = false,
   has_large_counts: Bool = false,
   is_upside_down: Bool = false,
   hide: u8? = none,  // chooses the count that's missing
@@ -46,8 +47,8 @@ pub fn Lesson.total(self) -> Int { @count_before(@size()) }
 fn Lesson.steps_in(self, index: Int) -> Int {
   steps = @shape.classes[if @has_equal_widths { 0 } else { index }].0 * @stretch.factor
 
-  // A gap of 10 is only repaired if the classes are written wider than that.
-  if @precision is :tens { steps + 2 } else { steps }
+  // Unless it's given, a gap of 10 is only repaired if the classes are written wider than that.
+  if @precision is :tens and not @gives_gap { steps + 2 } else { steps }
 }
 
 fn Lesson.steps_before(self, index: Int) -> Int {
@@ -58,9 +59,9 @@ fn Lesson.value_of(self, steps: Int) -> Fraction {
   whole(steps * @precision.top).over(whole(@precision.bottom))
 }
 
-// A table of one class has no gap.
+// A table of one class has no gap, unless it's given.
 fn Lesson.steps_between(self) -> Int {
-  if @has_gaps and @size() > 1 { 1 } else { 0 }
+  if @has_gaps and (@size() > 1 or @gives_gap) { 1 } else { 0 }
 }
 
 pub fn Lesson.gap(self) -> Fraction { @value_of(@steps_between()) }
@@ -167,6 +168,7 @@ pub fn Lesson.text(self) -> Text {
     lines.push("median: {median.numerator}/{median.denominator}")
   }
 
+  if @gives_gap { lines.push("gap: {@numeral(@steps_between())}") }
   if @is_upside_down { lines.reverse() }
   lines.join("\n")
 }

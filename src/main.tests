@@ -26,6 +26,63 @@ test "--text prints the working, and --only chooses sections" with scenarios {
   })
 }
 
+const totals = "--text --only totals"
+
+test "a table of midpoints is worked with the gap that's given" with scenarios {
+  with_tool(() => {
+    ended = run_command(totals, input: "gap: 10\nmedian: 27.5\n10 4\n20 ?\n30 12\n40 4\n")
+    expect ended.exit_code == 0
+    expect ended.stdout == """
+      1. Repair the class boundaries
+         gap = 20 − 10 = 10
+         Move every limit outward by half of the gap. For 10:
+         lower = 10 − 5 = 5
+         upper = 10 + 5 = 15
+
+      2. Find the missing count
+         Call it x, so the total is 20 + x. The median, 27.5, is in the class 25–35, and the share of that class below it is:
+         share = (27.5 − 25) ÷ 10 = 0.25
+         Half of the total lies below the median: the earlier classes, and that share.
+         (20 + x) ÷ 2 = 4 + x + 0.25 × 12
+         20 + x = 14 + 2x
+         x = 6
+
+      3. Add up the counts
+         Running totals from the first class give the count below each upper boundary, and from the last class the count above each lower boundary. Both end at 4 + 6 + 12 + 4.
+         N = 26
+
+      """
+  })
+}
+
+test "a table of one class has no subtraction for its gap" with scenarios {
+  with_tool(() => {
+    ended = run_command(totals, input: "10-19 7\ngap: 1\n")
+    expect ended.exit_code == 0
+    expect ended.stdout == """
+      1. Repair the class boundaries
+         gap = 1
+         Move every limit outward by half of the gap. For 10–19:
+         lower = 10 − 0.5 = 9.5
+         upper = 19 + 0.5 = 19.5
+
+      2. Add up the counts
+         Running totals from the first class give the count below each upper boundary, and from the last class the count above each lower boundary. Both end at 7.
+         N = 7
+
+      """
+  })
+}
+
+test "a table without the gap that's given is refused" with scenarios {
+  with_tool(() => {
+    expect run_command(totals, input: "gap: 1\n10-19 3\n25-39 5\n") == CommandResult {
+      exit_code: 1,
+      stderr: "ogive: line 3: the gap between 10–19 and 25–39 is 6, but you gave a gap of 1\n",
+    }
+  })
+}
+
 test "a table that's refused leaves the output file alone" with scenarios {
   with_tool(() => {
     expect run_command("-o old", input: "0-10 1\n5-15 1")

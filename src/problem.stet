@@ -17,8 +17,9 @@ pub type Problem {
   // The finished table has a class for each row that was entered, and no count has changed.
   claim @data.classes.size == @entry.rows.size
     and every i, row in @entry.rows { row.count is none or row.count == @data.classes[i].count }
-  // Each limit has moved outward by half of the gap that was left between the rows.
-  claim is_gap_of(@gap, @entry.rows)
+  // Each limit has moved outward by half of the gap that was left between the rows, which is
+  // exactly any gap that was given.
+  claim is_gap_of(@gap, @entry.rows, @entry.gap)
   claim @data.classes.size == @entry.rows.size and every i, row in @entry.rows {
     is_repair_of(@data.classes[i].lower, @data.classes[i].upper, row, @gap)
   }
@@ -37,7 +38,7 @@ pub fn solve(text: Str) -> Problem {
   }
 
   entered = entry.parse(text)
-  repaired = boundaries.repair(entered.rows)
+  repaired = boundaries.repair(entered.rows, entered.gap)
   match entered.rows.filter(row => row.count is none) {
     [] => {
       data = Distribution(repaired, entered.rows.filter_map(row => row.count))

@@ -11,7 +11,7 @@ pub fn number(text: Str) -> Fraction { numerals.parse(text) else panic("not a nu
 pub fn table_of(rows: Str) -> Distribution {
   entered = entry.parse(rows.replace(";", "\n")).rows
   counts = entered.map(row => row.count else panic("every count is given"))
-  Distribution(boundaries.repair(entered), counts)
+  Distribution(boundaries.repair(entered, none), counts)
 }
 
 // Few widths and counts, so that ties and empty classes are common.

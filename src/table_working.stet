@@ -21,13 +21,17 @@ fn repair_step(solved: Problem) -> Step {
   }
 
   first = solved.entry.rows[0]
-  second = solved.entry.rows[1]
+  subtraction = match solved.entry.rows {
+    [_, second, ..] => "{operand(second.lower)} − {operand(first.upper)} = "
+    else => ""  // A class by itself has just the gap that was given.
+  }
+
   class = solved.data.first()
   half = operand(solved.gap.half())
   Step {
     heading: "Repair the class boundaries",
     lines: [
-      equals("gap", "{operand(second.lower)} − {operand(first.upper)} = {exact(solved.gap)}"),
+      equals("gap", "{subtraction}{exact(solved.gap)}"),
       :prose("Move every limit outward by half of the gap. For {first.label()}:"),
       equals("lower", "{operand(first.lower)} − {half} = {exact(class.lower)}"),
       equals("upper", "{operand(first.upper)} + {half} = {exact(class.upper)}"),
