@@ -122,10 +122,12 @@ fn guess_gap(rows: [Row]) -> Fraction {
   smallest = fraction.smallest(gaps)
   for i, gap in gaps {
     if gap != smallest or is_hole(gap, rows[i], rows[i + 1]) {
+      are_equal = gaps.all(other => other == gap)
+      hint = if are_equal { ". If no class is missing, add the line gap: {exact(gap)}" } else { "" }
       fail at_line(
         rows[i + 1].line_number,
         "the gap of {exact(gap)} between {rows[i].label()} and {rows[i + 1].label()} can't be "
-          + "repaired. Check the limits, or if a class was left out, add it with a count of 0",
+          + "repaired. Check the limits, or if a class was left out, add it with a count of 0{hint}",
       )
     }
   }

@@ -1,5 +1,6 @@
 import ./entry
 import ./lessons { Lesson }
+import ./samples { number }
 
 // Takes classes with spaces between them, and returns their boundaries or the refusal.
 fn repaired(classes: Str, setting: Str = "") -> Text {
@@ -68,7 +69,29 @@ test "a table with every other class left out is refused, whatever its units" (g
     kept.push("{exact(lower)}–{exact(upper)}")
   }
 
-  expect repaired(kept.join(" ")).ends_with("add it with a count of 0")
+  gap = exact(lesson.gap().plus(lesson.width(1)))
+  expect repaired(kept.join(" "))
+    .ends_with("add it with a count of 0. If no class is missing, add the line gap: {gap}")
+}
+
+expect repaired("10 20 30")
+  == "line 2: the gap of 10 between 10 and 20 can't be repaired. Check the limits, or if a class "
+    + "was left out, add it with a count of 0. If no class is missing, add the line gap: 10"
+
+// No setting would help with unequal gaps, even if it's the guess that refuses the first of them.
+expect repaired(each("10 20 40", "10 30 40", "0-9 10-19 30-39")).ends_with("with a count of 0")
+
+test "a gap is suggested just when the table is refused without it and accepted with it" {
+  unit = each("/1", "/3", "/10")
+  width = each(0, 1, 4, 20)
+  first_gap = each(0, 1, 4, 11)
+  second_gap = each(0, 1, 4, 11)
+  starts = [0, width + first_gap, 2 * width + first_gap + second_gap]
+  classes = starts.map(start => "{start}{unit}-{start + width}{unit}").join(" ")
+  setting = "gap: {exact(number("{first_gap}{unit}"))}"
+  unaided = repaired(classes)
+  would_help = unaided.starts_with("line") and not repaired(classes, setting).starts_with("line")
+  expect unaided.cut_text("add the line ").1 == if would_help { setting } else { none }
 }
 
 // With a gap that's given, nothing is guessed.

@@ -83,6 +83,16 @@ test "a table without the gap that's given is refused" with scenarios {
   })
 }
 
+test "a gap that only the guess refuses is named in a line to add" with scenarios {
+  with_tool(() => {
+    input = each("1.40-1.54 3\n1.60-1.64 5\n", "1.50-1.54 3\n1.60-1.74 5\n")
+    ended = run_command(totals, input: input)
+    expect ended.exit_code == 1 and ended.stdout == ""
+    expect ended.stderr.ends_with(". If no class is missing, add the line gap: 0.06\n")
+    expect run_command(totals, input: "{input}gap: 0.06\n").exit_code == 0
+  })
+}
+
 test "a table that's refused leaves the output file alone" with scenarios {
   with_tool(() => {
     expect run_command("-o old", input: "0-10 1\n5-15 1")
