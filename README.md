@@ -29,7 +29,7 @@ It exits with 1 if the table is refused, with 2 for a wrong option, a file that 
 - A class is `10-19`, `-5 to 0`, or a single value such as `3`. Limits, the median and the gap can be decimals, or fractions such as `98/3`.
 - If there's the same gap between all the classes, each limit moves outward by half of it, so 10-29 becomes 9.5–29.5. If the gaps differ, or are so wide that a class seems to be missing, the table is refused.
 - Whether a class is missing is a guess, and it can be wrong either way: the midpoints `10`, `20`, `30` are refused, and `10-19`, `25-39` is repaired though you may have dropped a row. To settle it, give the gap on a line such as `gap: 10`. Then the table is refused unless every gap is exactly that, and each limit moves outward by half of it, even if there's only one class.
-- One count can be `?` or `x`, if you give the `median`. It's accepted only if it works out to a whole number, 0 or more. The settings are otherwise optional.
+- One count can be `?` or `x`, if you give the `median`. It's accepted only if it works out to a whole number, 0 or more. If it doesn't, as when a book has rounded the median, the refusal gives the nearest count and the exact median to enter for it, if there is one. The settings are otherwise optional.
 - If the widths differ, a bar's height is its frequency density, and the mode is in the tallest bar, which may not have the largest count.
 
 NOTES.md says how ties, empty classes and other odd tables are treated.

@@ -93,6 +93,18 @@ test "a gap that only the guess refuses is named in a line to add" with scenario
   })
 }
 
+test "a rounded median is refused, and the one that's suggested is accepted" with scenarios {
+  with_tool(() => {
+    rows = "0-10 5\n10-20 ?\n20-30 18\n30-40 15\n40-50 7\n"
+    (rounded, median, count) =
+      each(("28.33", "85/3", 5), ("26.25", "235/9", 13), ("29.8", "535/18", 0))
+    ended = run_command(totals, input: "median: {rounded}\n{rows}")
+    expect ended.exit_code == 1 and ended.stdout == ""
+    expect ended.stderr.contains(". A count of {count} would give a median of {median} ≈ ")
+    expect run_command(totals, input: "median: {median}\n{rows}").stdout.contains(" x = {count}\n")
+  })
+}
+
 test "a table that's refused leaves the output file alone" with scenarios {
   with_tool(() => {
     expect run_command("-o old", input: "0-10 1\n5-15 1")

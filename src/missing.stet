@@ -40,6 +40,9 @@ pub fn Equation.collected(self) -> (Fraction, Fraction) {
 
 pub data Solved { equation: Equation, count: Nat, data: Distribution }
 
+// The missing count works out to `root`, which is negative or isn't whole.
+pub data NotACount { root: Fraction }
+
 // Fills in the one count that's none.
 pub fn solve(boundaries: Boundaries, counts: [Nat?], median: Fraction) -> Solved {
   require counts.size + 1 == boundaries.values.size
@@ -60,9 +63,7 @@ pub fn solve(boundaries: Boundaries, counts: [Nat?], median: Fraction) -> Solved
 
   equation = equation_for(boundaries.values, counts, median)
   root = equation.root()
-  count = root.to_count() else fail Refusal {
-    message: "the missing count works out to {exact(root)}, but it has to be a whole number, 0 or more",
-  }
+  count = root.to_count() else fail NotACount { root }
 
   // The equation can also hold further along a level stretch of the curve than the median.
   data = Distribution(boundaries, counts.map(each => each else count))

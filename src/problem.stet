@@ -4,6 +4,7 @@ import ./distribution { Distribution }
 import ./entry { Entry }
 import ./fraction { Fraction }
 import ./missing { Equation }
+import ./near_miss
 import ./numerals { exact }
 import ./quartiles
 import ./refusal { Refusal, at_line }
@@ -50,7 +51,11 @@ pub fn solve(text: Str) -> Problem {
         row.line_number,
         "to find this count, give the median on a line such as median: 32.5",
       )
-      solved = missing.solve(repaired, entered.rows.map(each => each.count), median)
+      counts = entered.rows.map(each => each.count)
+      solved = missing.solve(repaired, counts, median) catch missing.NotACount(e) {
+        fail near_miss.refuse(repaired, counts, e.root)
+      }
+
       Problem { entry: entered, gap: repaired.gap, equation: solved.equation, data: solved.data }
     }
     [_, second, ..] => fail at_line(second.line_number, "only one count can be missing")

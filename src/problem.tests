@@ -18,7 +18,8 @@ expect counts("median: 269/12; 10-19 3; 20-24 6; 25-39 ?") == "3 6 4"
 expect counts("median: 10; 0-10 4; 10-20 4; 20-30 ?") == "4 4 0"
 
 expect counts("median: 22.42; 10-19 3; 20-24 6; 25-39 ?")
-  == "the missing count works out to 4.008, but it has to be a whole number, 0 or more"
+  == "the missing count works out to 4.008, but it has to be a whole number, 0 or more. "
+    + "A count of 4 would give a median of 269/12 ≈ 22.42"
 
 expect counts("median: 5; 0-10 4; 10-20 4; 20-30 ?")
   == "the missing count works out to −4, but it has to be a whole number, 0 or more"

@@ -1,0 +1,106 @@
+import ./entry
+import ./lessons { Lesson }
+import ./problem
+import ./pupil
+import ./samples { Count, Sample, Width, number }
+
+// Takes lines with semicolons between them, and returns the refusal, or "" if there's none.
+fn refusal_of(lines: Str) -> Text {
+  _ = problem.solve(lines.replace(";", "\n")) catch e { return e.message }
+  ""
+}
+
+// The refusal of a count that works out to `root`, as it is with no suggestion.
+fn plain(root: Str) -> Text {
+  "the missing count works out to {root}, but it has to be a whole number, 0 or more"
+}
+
+const marks = "0-10 5; 10-20 ?; 20-30 18; 30-40 15; 40-50 7"
+
+expect refusal_of("median: 28.33; {marks}")
+  == plain("5.012") + ". A count of 5 would give a median of 85/3 ≈ 28.33"
+
+expect refusal_of("median: 29.8; {marks}")
+  == plain("−0.28") + ". A count of 0 would give a median of 535/18 ≈ 29.72"
+
+// A half goes up, on either side of 0.
+expect refusal_of("median: 26.25; {marks}")
+  == plain("12.5") + ". A count of 13 would give a median of 235/9 ≈ 26.11"
+
+expect refusal_of("median: 9.375; 0-10 4; 10-20 4; 20-30 ?")
+  == plain("−0.5") + ". A count of 0 would give a median of 10"
+
+// An estimate has more places if a class is narrower than 1, as it does in the working.
+expect refusal_of("median: -0.067; -0.2--0.1 1; -0.1-0 3; 0-0.1 ?")
+  == plain("−0.02") + ". A count of 0 would give a median of −1/15 ≈ −0.067"
+
+// The nearest number is negative.
+expect refusal_of("median: 9.37; 0-10 4; 10-20 4; 20-30 ?") == plain("−0.504")
+
+// A count of 0 leaves the curve level, and the median that's suggested is its first point.
+expect refusal_of("median: 20.1; 0-10 4; 10-20 ?; 20-30 4")
+  == plain("−0.08") + ". A count of 0 would give a median of 10"
+
+test "a count isn't suggested if its median wouldn't find it" {
+  // Any count above 0 gives this table a median of 15. In the second, 0 gives no median at all.
+  (text, count) = each(("0-10 4\n10-20 ?\n20-30 4", "3.2"), ("0-10 0\n10-20 ?", "0.2"))
+  rows = entry.parse(text).rows
+  refusal = refuse(boundaries.repair(rows, none), rows.map(row => row.count), number(count))
+  expect refusal.message == plain(count)
+}
+
+// With no count missing, there's nothing to suggest but the median itself.
+expect refusal_of("median: 28.33; {marks.replace("?", "5")}")
+  == "these counts have a median of 85/3, not 28.33"
+
+// The lesson's table, with the count at `index` missing and this median.
+fn hiding(lesson: Lesson, index: Int, median: Str) -> Text {
+  var lines = Lesson { ..lesson, hide: none, is_upside_down: false }.text().lines().map(l => "{l}")
+  lines[index] = "{lines[index].cut_last(' ').0} ?"
+  "{lines.join("\n")}\nmedian: {median}"
+}
+
+// Enters the median, and then any that's suggested. Returns whether one was.
+fn check_advice(lesson: Lesson, index: Int, median: Fraction) -> Bool {
+  (opening, rest) = refusal_of(hiding(lesson, index, exact(median))).cut_text(", but it has to be")
+  suggestion = (rest else return false).cut_text(". A count of ").1
+  root = number(opening.trim_prefix("the missing count works out to "))
+  expect (suggestion is none) == root.is_below(number("-0.5"))
+
+  [count, written] = (suggestion else return false).split_text(" would give a median of ")
+    else panic("a suggestion has a count and a median")
+  excess = number(count).minus(root)
+  expect number("-0.5").is_below(excess) and not number("0.5").is_below(excess)
+
+  (to_enter, estimate) = written.cut_text(" ≈ ")
+  expect (estimate is not none) == to_enter.has('/') and pupil.holds("{to_enter} = {written}")
+  expect "{problem.solve(hiding(lesson, index, to_enter)).data.classes[index].count}" == count
+  true
+}
+
+test "a suggestion has the nearest count, and entering its median finds that count" (
+  lesson: Lesson,
+  pick: u8,
+  nudge: i8,
+) {
+  median = lesson.quartile(2).plus(lesson.width(0).times(whole(nudge)).over(whole(101)))
+  _ = check_advice(lesson, Int(pick) % lesson.size(), median)
+}
+
+// Small counts make halves, empty classes and level curves common.
+test "the same holds for every small table, with a median at every eighth of a class" {
+  index = each(0..=2)
+  var suggestions = 0
+  for first in 0..=3 {
+    for second in 0..=3 {
+      var classes: List<(Width, Count)> = [(1, first), (1, second)]
+      classes.insert(index, (1, 1))
+      lesson = Lesson { shape: Sample { start: 0, classes } }
+      for eighths in 1..=24 {
+        if check_advice(lesson, index, whole(eighths).over(whole(8))) { suggestions += 1 }
+      }
+    }
+  }
+
+  expect suggestions > 0
+}
