@@ -37,7 +37,7 @@ NOTES.md says how ties, empty classes and other odd tables are treated.
 ## How far it can be trusted
 **Proved,** for every table that's accepted and every run that finishes. The proofs start from the rows as they were read, and end at exact values, before anything is written or drawn.
 - Adding, subtracting, multiplying, dividing and comparing fractions is exact. They're always in lowest terms, so two are equal just when their values are.
-- The finished table has one class for each row, with the count that you gave. The rows all have the same gap between them, and each limit has moved outward by exactly half of it.
+- The finished table has one class for each row, with the count that you gave. The rows all have the same gap between them, and each limit has moved outward by exactly half of it. If you gave a `gap`, it's exactly that one.
 - Each class has some width and ends where the next begins, and the running totals add up.
 - Each bar stands on its class. If the widths differ, its area is its count, and otherwise its height is.
 - Every tallest bar is in exactly one mode's peak, unless there are several bars and all of them tie, when there's no mode. No other bar is. Each mode is exactly on both of its construction lines, which go to the tops of the peak's real neighbours.
@@ -45,12 +45,13 @@ NOTES.md says how ties, empty classes and other odd tables are treated.
 - The rising and falling curves have the counts below and above each boundary. The lower quartile, the median and the upper quartile are exactly where the rising curve first reaches N/4, N/2 and 3N/4.
 - On every scale, a centimetre stands for 1, 2 or 5 times a power of ten. A scale covers the range that it's asked for, in the space that it's given. That each graph asks for the right range and space is only tested.
 
-**Checked on every run:** a missing count is a whole number, 0 or more, and the finished table has any median that you gave.
+**Checked on every run:** a missing count is a whole number, 0 or more, and the finished table has any median that you gave, so a count is never rounded to fit. Before a refusal suggests a median, the table is solved again from it, and has to give the count that's named.
 
 **Only tested:**
 - Reading the table and sorting its rows, that a valid table is accepted, telling a gap from a class that was left out, and that a missing count is found whenever there's just one answer.
+- What a refusal says: which classes it names, the `gap` line that it offers, and that it suggests the nearest count, with a median that you can enter as it's written.
 - That `--out` doesn't overwrite the table.
 - The written working, and its rounded estimates. The tests work out every printed equation as a pupil would, check every cell of the finished table, and read both back from the sheet.
 - All of the drawing. The tests measure the SVG against the numbers on its axes, and find each bar, curve and construction within 0.002 mm of where it belongs. They also measure the squares against real centimetres and the printed scale, and check that the constructions are dashed and have their working beside them, and that no label covers a line or a point. They don't render it, so lettering that overlaps in your font could go unnoticed.
 
-The generated tables for those tests have whole-number, decimal and fractional limits, narrow and wide classes, gaps, ties and missing counts.
+The generated tables for those tests have whole-number, decimal and fractional limits, narrow and wide classes, gaps that are given or guessed, ties and missing counts.

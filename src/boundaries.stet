@@ -92,8 +92,16 @@ proof fn halves_meet(middle: Fraction, from: Fraction, to: Fraction, gap: Fracti
 fn confirm_gap(rows: [Row], given: Gap) -> Fraction {
   claim if succeeds { is_gap_of(result, rows, given) }
 
+  // Nothing is guessed, so the right gap is never refused.
+  claim if is_gap_of(given, rows, given) { succeeds }
+
   for i in 1..rows.size {
     gap = rows[i].lower.minus(rows[i - 1].upper)
+    proof if is_gap_of(given, rows, given) {
+      spec between = exactly(rows[i].lower).minus(exactly(rows[i - 1].upper))
+      fraction.equal_results(gap, between, given, between)
+    }
+
     if gap.is_negative() { fail overlap(rows[i - 1], rows[i]) }
     if gap != given {
       fail at_line(

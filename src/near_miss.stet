@@ -3,7 +3,7 @@
 import big { Nat }
 import ./boundaries { Boundaries }
 import ./distribution { Distribution }
-import ./fraction { Fraction, whole }
+import ./fraction { Fraction }
 import ./missing { Solved }
 import ./numerals { exact, with_estimate }
 import ./quartiles
@@ -23,12 +23,26 @@ pub fn refuse(boundaries: Boundaries, counts: [Nat?], root: Fraction) -> Refusal
 
 // Returns the nearest whole number, or none if that's negative. A half goes up, even from −0.5.
 fn nearest_count(root: Fraction) -> Nat? {
-  fraction.from_integer(root.plus(whole(1).half()).rounded(:floor)).to_count()
+  claim (result is none) == (2 * root.top() < -root.bottom())
+  claim if result is some(count) {
+    -root.bottom() < 2 * (count.value() * root.bottom() - root.top()) <= root.bottom()
+  }
+
+  // These two roundings take a half toward 0, and away from it.
+  nearest = root.rounded(if root.is_negative() { :half_down } else { :half_up })
+  fraction.from_integer(nearest).to_count()
 }
 
 // Solves the table again from the median that `count` would give it. Returns none unless that finds
 // `count`.
 fn solved_as(boundaries: Boundaries, counts: [Nat?], count: Nat) -> Solved? {
+  // Entering that median gives this table, with that count. This is checked on every call.
+  claim if result is some(found) {
+    found.count == count
+      and missing.solve(boundaries, counts, found.equation.median) returns again
+      and again == found
+  }
+
   data = Distribution(boundaries, counts.map(each => each else count)) catch _ { return none }
   median = quartiles.read_off(data, :median).value
   solved = missing.solve(boundaries, counts, median) catch _ { return none }

@@ -1,4 +1,5 @@
 import ./entry
+import ./fraction { whole }
 import ./lessons { Lesson }
 import ./problem
 import ./pupil
