@@ -17,3 +17,28 @@ long=$(awk 'BEGIN { for (i = 0; i < 3000; i++) printf "7" }')
 printf '0-%s %s\n%s-%s0 %s\n' "$long" "$long" "$long" "$long" "$long" > long
 timeout 60 "$PROGRAM" long --out long.svg
 grep -qF ">Median = $long<" long.svg
+
+# Runs a table that has to be refused, and saves the message in the file err.
+expect_refusal() {
+  code=0
+  timeout 60 "$PROGRAM" "$1" > out 2> err || code=$?
+  test "$code" = 1
+  test ! -s out
+}
+
+# 40,000 midpoints, with a rounded median. What each refusal says to enter is then entered.
+awk 'BEGIN { for (i = 0; i < 40000; i++) print i * 10, 3; print "400000 ?" }' > midpoints
+expect_refusal midpoints
+sed 's/.*add the line //' err >> midpoints
+{ cat midpoints; echo 'median: 200001.67'; } > rounded
+expect_refusal rounded
+grep -qF 'A count of 4 would give a median of 600005/3 ≈ 200001.67' err
+echo 'median: 600005/3' >> midpoints
+timeout 60 "$PROGRAM" midpoints --text --only totals > out
+grep -qx '   x = 4' out
+
+# A suggested median of 3,000 digits is printed in full.
+printf '0-%s 3\n%s-%s0 ?\n' "$long" "$long" "$long" > hidden
+{ cat hidden; echo "median: $long.1"; } > rounded
+expect_refusal rounded
+grep -q "A count of 3 would give a median of $long\$" err
