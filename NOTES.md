@@ -12,6 +12,9 @@ None.
 6. I can copy each graph onto squared paper: a centimetre stands for 1, 2 or 5 times a power of ten, and everything fits on the grid.
 7. If I give a gap, an accepted table has exactly that gap between all its classes, and every limit has moved by exactly half of it.
 8. If I enter the median that a refusal suggests, the table is accepted, with the count that it named.
+9. The two directions agree: the count below percentile p is exactly p% of N, and percentiles 25, 50 and 75 are the quartiles.
+10. The count between two values is the same share of N as the histogram's area between them is of its whole area.
+11. Each question's construction lands on the numbers printed for it, and stays on the grid.
 
 ## Other rules
 - Classes that overlap are refused, as are a class with no width, an open class such as "60+", and a table whose counts are all 0.
@@ -28,7 +31,17 @@ None.
 - Each bar that ties for tallest gives a mode, and neighbours that tie count as one wide bar. If there are several bars and all of them tie, there's no mode.
 - The quartiles are read at N/4 and 3N/4, and not at (N + 1)/4, from curves whose points are joined by straight lines.
 - Beyond the first and last bars, the mode's construction and the polygon suppose an empty class. The polygon's is as wide as its neighbour, even if that takes it below 0.
-- A value is written as a decimal if that ends, and otherwise as a fraction. A result that's a fraction also gets an estimate, to two places, or more if a class is narrower than 1.
+- A value is written as a decimal if that ends, and otherwise as a fraction. A result that's a fraction also gets an estimate, to two places, or more if a class is narrower than 1. The estimate of a question's count or percentage always has two.
 - Each graph has its own scale, the largest that fits in 16 cm by 13 cm. The axis across is numbered from the first boundary, as in 9.5, 14.5, if that puts more of the other boundaries on ruled lines, even where it then takes a smaller scale to fit.
-- A crowded sheet, such as one with many tied modes, may be wider than A4.
+- A question refuses the table, with its line, even if `--only` leaves its section out, if:
+  - it can't be read, as with `top 25` or `percentile 90%`, when the message lists the five forms;
+  - its percentile or top share isn't strictly between 0 and 100;
+  - it has a value outside the first and last boundaries, when the message gives both;
+  - it's a `between` whose first value isn't below its second;
+  - it's the thirteenth.
+- With no `ask:` line there's no `questions` section, and `--only questions` is refused, even beside another `--only`, saying how to ask.
+- The questions' working has one step for the method, then one for each question. A value on a boundary just takes its running total. A percentage that's a fraction is bracketed, as in "the top (100/3)%".
+- The questions are drawn on the rising curve alone, on the same scale as in `curves`, three to a graph. Each has its own colour there, and its step is beside that graph in the same colour. A question that's asked twice is answered and labelled twice.
+- A percentile is drawn across and down, and a count up and across, with an arrow where it lands. Its value is written under the graph, and its height to the left of it, which for `above` and `between` is the count below. No label there covers another, a line or a point.
+- A crowded sheet, such as one with many tied modes or long fractions in its questions, may be wider than A4.
 - `--out` never overwrites a file that holds exactly the table that was read, whether that came from FILE or from standard input. It's also left alone if the table is refused.
