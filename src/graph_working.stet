@@ -1,9 +1,10 @@
 // The arithmetic that goes beside each graph.
+import ./curve { Reading }
 import ./distribution { Distribution, Point }
 import ./fraction { Fraction }
 import ./histogram { Histogram, Mode }
 import ./numerals { exact, range, with_estimate }
-import ./quartiles { Quartile, Reading }
+import ./quartiles { Quartile }
 import ./steps { Ink, Line, Step, equals, operand }
 
 // How a quartile is written. `height` is the formula for the height of its construction.
@@ -130,7 +131,7 @@ fn plotting(formula: Str, point: Point) -> Line {
 pub fn curve_steps(data: Distribution) -> List<Step> {
   readings = Quartile.all.map(quartile => quartiles.read_off(data, quartile))
   var all: List<Step> = [method_step()]
-  for reading in readings { all.push(reading_step(data, reading)) }
+  for i, reading in readings { all.push(reading_step(data, Quartile.all[i], reading)) }
 
   low = readings[0].value
   high = readings[2].value
@@ -158,11 +159,11 @@ fn method_step() -> Step {
   }
 }
 
-fn reading_step(data: Distribution, reading: Reading) -> Step {
-  written = notation(reading.quartile)
+fn reading_step(data: Distribution, quartile: Quartile, reading: Reading) -> Step {
+  written = notation(quartile)
   class = reading.class
   height = exact(reading.height)
-  crossing = if reading.quartile is :median { " The two curves cross here." } else { "" }
+  crossing = if quartile is :median { " The two curves cross here." } else { "" }
   var lines: List<Line> = [
     :prose(
       "h = {written.height} = {height} is reached in {range(class.lower, class.upper)}.{crossing}"

@@ -1,4 +1,5 @@
 // Draws the graphs, with their ruler constructions.
+import ./curve { Reading }
 import ./distribution { Distribution, Point }
 import ./drawing { Drawing, Font, Pen, Spot, rectangle }
 import ./fraction { Fraction, whole }
@@ -6,7 +7,7 @@ import ./graph_working { notation, value_text }
 import ./histogram { Bar, Histogram }
 import ./numerals { exact }
 import ./paper { Axis, Paper, dashed }
-import ./quartiles { Quartile, Reading }
+import ./quartiles { Quartile }
 import ./scale
 
 // The most centimetres that a graph takes, so that it fits on A4 with its lettering.
@@ -79,15 +80,15 @@ pub fn curves_of(data: Distribution, variable: Str) -> Drawing {
   plot(edit sheet, "rising", data.rising_curve(), blue)
 
   readings = Quartile.all.map(quartile => quartiles.read_off(data, quartile))
-  for reading in readings {
-    written = notation(reading.quartile)
+  for i, reading in readings {
+    written = notation(Quartile.all[i])
     start = Point { x: across.scale.value_at(0), y: reading.height }
     sheet.join([start, reading.point()], dashed("level", written.ink))
     tag = "{written.symbol} = {value_text(data, reading.value)}"
     sheet.drop_from(reading.point(), tag, written.ink)
   }
 
-  for reading in readings { label_height(edit sheet, reading) }
+  for i, reading in readings { label_height(edit sheet, Quartile.all[i], reading) }
 
   sheet.add_key("rising (less than)", blue)
   sheet.add_key("falling (more than)", orange)
@@ -95,8 +96,8 @@ pub fn curves_of(data: Distribution, variable: Str) -> Drawing {
 }
 
 // Writes a construction's height above its level line, or if there's no room there, beyond its end.
-fn label_height(edit sheet: Paper, reading: Reading) {
-  written = notation(reading.quartile)
+fn label_height(edit sheet: Paper, quartile: Quartile, reading: Reading) {
+  written = notation(quartile)
   text = "{written.height} = {exact(reading.height)}"
   font = Font { size: 3.1, color: written.ink.color, is_bold: true }
   corner = sheet.spot(reading.point())

@@ -1,3 +1,4 @@
+import ./fraction { whole }
 import ./numerals { exact }
 import ./samples { Sample, number, table_of }
 
