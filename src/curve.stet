@@ -1,4 +1,4 @@
-// Reads the rising curve with a ruler.
+// Reads the rising curve both ways: across from a height, and up from a value.
 import ./distribution { Class, Distribution, Point }
 import ./fraction { Fraction }
 import ./rational { exactly, integer }
@@ -65,3 +65,21 @@ pub fn Reading.level_until(self, data: Distribution) -> Fraction? {
   next = try data.classes.first_where(class => @height.is_below(class.rise_to()))
   if @value.is_below(next.lower) { next.lower } else { none }
 }
+
+// Returns none if the value is outside the first and last boundaries. A boundary between two
+// classes is read in the lower one.
+pub fn read_up(data: Distribution, value: Fraction) -> Reading? {
+  if value.is_below(data.first().lower) { return none }
+
+  index = try data.classes.find_where(class => not class.upper.is_below(value))
+  class = data.classes[index]
+  Reading { height: height_in(class, value), class, value }
+}
+
+// Returns the height of the straight piece of the curve over `class`, at `value`.
+fn height_in(class: Class, value: Fraction) -> Fraction {
+  share = value.minus(class.lower).over(class.width())
+  class.rise_from().toward(class.rise_to(), share)
+}
+
+pub fn Reading.is_on_boundary(self) -> Bool { @value == @class.lower or @value == @class.upper }

@@ -18,25 +18,12 @@ test "a level curve is read at its first point" {
   expect read_off(data, :lower).level_until(data) is none
 }
 
-// Counts the values below `limit`, supposing that each class's values are spread evenly over it.
-fn count_below(sample: Sample, limit: Fraction) -> Fraction {
-  var total = whole(0)
-  for i, (width, count) in sample.classes {
-    var covered = limit.minus(whole(sample.boundary(i)))
-    if covered.is_negative() { break }
-    if whole(width).is_below(covered) { covered = whole(width) }
-    total = total.plus(covered.times(whole(count)).over(whole(width)))
-  }
-
-  total
-}
-
 test "a quartile is the lowest value with its share of the data below it" (
   sample: Sample,
   quartile: Quartile,
 ) {
   share = whole(sample.classes.sum(class => class.1) * quartile.quarters).over(whole(4))
   value = read_off(sample.data(), quartile).value
-  expect count_below(sample, value) == share
-  expect count_below(sample, value.minus(number("0.001"))).is_below(share)
+  expect sample.count_below(value) == share
+  expect sample.count_below(value.minus(number("0.001"))).is_below(share)
 }

@@ -2,7 +2,7 @@
 import ./boundaries
 import ./distribution { Distribution }
 import ./entry
-import ./fraction { Fraction }
+import ./fraction { Fraction, whole }
 import ./numerals
 
 pub fn number(text: Str) -> Fraction { numerals.parse(text) else panic("not a number: {text}") }
@@ -30,3 +30,16 @@ pub fn Sample.rows(self) -> List<Text> {
 }
 
 pub fn Sample.data(self) -> Distribution { table_of(@rows().join(";")) }
+
+// Counts the values below `limit`, supposing that each class's values are spread evenly over it.
+pub fn Sample.count_below(self, limit: Fraction) -> Fraction {
+  var total = whole(0)
+  for i, (width, count) in @classes {
+    var covered = limit.minus(whole(@boundary(i)))
+    if covered.is_negative() { break }
+    if whole(width).is_below(covered) { covered = whole(width) }
+    total = total.plus(covered.times(whole(count)).over(whole(width)))
+  }
+
+  total
+}
