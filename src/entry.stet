@@ -3,6 +3,7 @@ import big { Nat }
 import unicode
 import ./fraction { Fraction }
 import ./numerals
+import ./questions { Asked, max_questions }
 import ./refusal { Refusal, at_line }
 
 // A class with its limits as they were written. Its count is none if it's missing.
@@ -17,6 +18,7 @@ pub data Entry {
   median: Fraction? = none,
   gap: Gap? = none,
   rows: List<Row> = [],  // lowest class first, in whatever order they were written
+  asked: List<Asked> = [],
 }
 
 // What may stand between a class and its count, and between the two limits of a class.
@@ -55,7 +57,18 @@ fn Entry.set(edit self, line_number: Int, name: Str, value: Str) {
         else fail at_line(line_number, "the gap has to be a number, 0 or more, such as 1 or 0.1")
       replace(edit @gap, gap) is not none
     }
-    else => fail at_line(line_number, "the settings are title, variable, median and gap")
+    "ask" => {
+      if @asked.size == max_questions {
+        fail at_line(line_number, "a table can have at most {max_questions} questions")
+      }
+
+      @asked.push(questions.parse(line_number, value))
+      return
+    }
+    else => fail at_line(
+      line_number,
+      "the settings are title, variable, median and gap, and a question begins with ask:",
+    )
   }
 
   if was_set { fail at_line(line_number, "the {name} is given twice") }

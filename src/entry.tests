@@ -19,11 +19,27 @@ test "settings" {
   expect entry.gap == whole(10)
 }
 
+test "questions can go anywhere, and are kept in order with their lines" {
+  expect parse("ASK: above 7\n0-10 4\n\nAsk : below 2\n10-20 1\nask:above 7").asked == [
+    Asked { line_number: 1, question: :above(whole(7)) },
+    Asked { line_number: 4, question: :below(whole(2)) },
+    Asked { line_number: 6, question: :above(whole(7)) },
+  ]
+}
+
+expect parse("0-9 1" + "\nask: below 5".repeat(12)).asked.size == 12
+
+expect described("0-9 1" + "\nask: below 5".repeat(each(13, 14)))
+  == "line 14: a table can have at most 12 questions"
+
 expect described(each("", "title: Empty")) == "the table has no classes"
 expect described("0-1 1\n9-5 1") == "line 2: the class ends before it begins"
 expect described("median: 1\nmedian: 1") == "line 2: the median is given twice"
 expect described("median: ?") == "line 1: the median has to be a number, such as 32.5 or 98/3"
-expect described("mean: 4") == "line 1: the settings are title, variable, median and gap"
+
+expect described("mean: 4")
+  == "line 1: the settings are title, variable, median and gap, and a question begins with ask:"
+
 expect described("gap: 1\n0-9 1\ngap: {each(1, 2)}") == "line 3: the gap is given twice"
 
 expect described("0-9 1\ngap: {each("-1", "−0.5", "-1/3", "", "?", "ten", "1/0", "1 cm")}")
