@@ -1,4 +1,5 @@
 // Takes a table from what the teacher entered to a finished distribution.
+import ./answers { Answer }
 import ./boundaries { is_gap_of, is_repair_of }
 import ./distribution { Distribution }
 import ./entry { Entry }
@@ -14,6 +15,7 @@ pub type Problem {
   pub readonly gap: Fraction,        // what there was between the classes before the repair
   pub readonly equation: Equation?,  // what gave the missing count, if there was one
   pub readonly data: Distribution,
+  pub readonly answers: List<Answer>,
 }
   // The finished table has a class for each row that was entered, and no count has changed.
   claim @data.classes.size == @entry.rows.size
@@ -40,11 +42,13 @@ pub fn solve(text: Str) -> Problem {
 
   entered = entry.parse(text)
   repaired = boundaries.repair(entered.rows, entered.gap)
-  match entered.rows.filter(row => row.count is none) {
+  (equation, data): (Equation?, Distribution) = match entered.rows.filter(
+    row => row.count is none
+  ) {
     [] => {
-      data = Distribution(repaired, entered.rows.filter_map(row => row.count))
-      if entered.median is some(median) { check_median(data, median) }
-      Problem { entry: entered, gap: repaired.gap, equation: none, data }
+      complete = Distribution(repaired, entered.rows.filter_map(row => row.count))
+      if entered.median is some(median) { check_median(complete, median) }
+      (none, complete)
     }
     [row] => {
       median = entered.median else fail at_line(
@@ -56,10 +60,13 @@ pub fn solve(text: Str) -> Problem {
         fail near_miss.refuse(repaired, counts, e.root)
       }
 
-      Problem { entry: entered, gap: repaired.gap, equation: solved.equation, data: solved.data }
+      (solved.equation, solved.data)
     }
     [_, second, ..] => fail at_line(second.line_number, "only one count can be missing")
   }
+
+  answered = entered.asked.map(asked => answers.answer(data, asked))
+  Problem { entry: entered, gap: repaired.gap, equation, data, answers: answered }
 }
 
 fn check_median(data: Distribution, given: Fraction) {
