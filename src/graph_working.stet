@@ -146,15 +146,19 @@ pub fn curve_steps(data: Distribution) -> List<Step> {
   all
 }
 
+pub const class_letters =
+  "The class that you reach starts at L, is w wide, and has a count of f, with F below it."
+
+pub fn value_formula() -> Line {
+  :equation([:run("value")], [:run("L +"), :over("h − F", "f"), :run("× w")])
+}
+
 fn method_step() -> Step {
   Step {
     heading: "Join the running totals with a ruler",
     lines: [
-      :prose(
-        "Go across at a height h to the rising curve, then down. The class that you reach starts "
-          + "at L, is w wide, and has a count of f, with F below it."
-      ),
-      :equation([:run("value")], [:run("L +"), :over("h − F", "f"), :run("× w")]),
+      :prose("Go across at a height h to the rising curve, then down. {class_letters}"),
+      value_formula(),
     ],
   }
 }
@@ -164,23 +168,32 @@ fn reading_step(data: Distribution, quartile: Quartile, reading: Reading) -> Ste
   class = reading.class
   height = exact(reading.height)
   crossing = if quartile is :median { " The two curves cross here." } else { "" }
-  var lines: List<Line> = [
+  opening: List<Line> = [
     :prose(
       "h = {written.height} = {height} is reached in {range(class.lower, class.upper)}.{crossing}"
     ),
+  ]
+  lines = opening + value_lines(data, reading, written.symbol)
+  Step { heading: "Construct the {written.name}", ink: written.ink, lines }
+}
+
+// Works out the value at which the curve reaches a height, and calls it `symbol`.
+pub fn value_lines(data: Distribution, reading: Reading, symbol: Str) -> List<Line> {
+  class = reading.class
+  var lines: List<Line> = [
     :equation(
-      [:run(written.symbol)],
+      [:run(symbol)],
       [
         :run("{operand(class.lower)} +"),
-        :over("{height} − {class.before}", "{class.count}"),
+        :over("{operand(reading.height)} − {class.before}", "{class.count}"),
         :run("× {operand(class.width())}"),
       ],
     ),
-    :answer(written.symbol, value_text(data, reading.value)),
+    :answer(symbol, value_text(data, reading.value)),
   ]
   if reading.level_until(data) is some(end) {
     lines.push(:prose("The curve stays level as far as {exact(end)}. Its first point is taken."))
   }
 
-  Step { heading: "Construct the {written.name}", ink: written.ink, lines }
+  lines
 }

@@ -3,12 +3,15 @@ import ./fraction { Fraction }
 import ./numerals
 
 // A step is written in the same ink as its construction on the graph.
-pub table Ink    | color: Str {
-  plain          | "#1f2933"
-  mode           | "#c2185b"
-  lower_quartile | "#1b7a3d"
-  median         | "#c62828"
-  upper_quartile | "#6a3fb5"
+pub table Ink     | color: Str {
+  plain           | "#1f2933"
+  mode            | "#c2185b"
+  lower_quartile  | "#1b7a3d"
+  median          | "#c62828"
+  upper_quartile  | "#6a3fb5"
+  first_question  | "#b45309"
+  second_question | "#0f766e"
+  third_question  | "#a21caf"
 }
 
 // Part of a formula. `over` is a built-up fraction.

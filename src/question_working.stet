@@ -1,0 +1,120 @@
+// The arithmetic for the teacher's own questions.
+import ./answers { Answer, Percentile }
+import ./curve { Reading }
+import ./distribution { Distribution }
+import ./fraction { Fraction, whole }
+import ./graph_working
+import ./numerals { exact, range, with_estimate }
+import ./steps { Ink, Line, Step, equals, operand }
+
+// A graph holds one question for each of these.
+pub const inks: List<Ink> = [:first_question, :second_question, :third_question]
+
+pub fn symbol(percentile: Percentile) -> Text { "P{operand(percentile.percent)}" }
+
+// Writes a count or a percentage the same way in the working and on the graph. Its estimate has two
+// places, however narrow the classes are.
+pub fn count_text(count: Fraction) -> Text { with_estimate(count, whole(1)) }
+
+// Returns the steps that go beside each graph. The method is beside the first.
+pub fn steps_by_graph(data: Distribution, all: [Answer]) -> List<List<Step>> {
+  var graphs = List<List<Step>>()
+  for group in all.chunks(inks.size) {
+    var beside: List<Step> = if graphs.is_empty() { [method_step()] } else { [] }
+    for i, answer in group { beside.push(answer_step(data, answer, inks[i])) }
+    graphs.push(beside)
+  }
+
+  graphs
+}
+
+fn method_step() -> Step {
+  Step {
+    heading: "Read the rising curve both ways",
+    lines: [
+      :prose(graph_working.class_letters),
+      graph_working.value_formula(),
+      :equation([:run("count below")], [:run("F +"), :over("value − L", "w"), :run("× f")]),
+    ],
+  }
+}
+
+fn answer_step(data: Distribution, answer: Answer, ink: Ink) -> Step {
+  (heading, lines) = match answer {
+    :percentile(found) => ("Find percentile {exact(found.percent)}", percentile_lines(data, found))
+    :top(share, start) =>
+      ("Find where the top {operand(share)}% begins", percentile_lines(data, start))
+    :below(reading) => (
+      "Count below {exact(reading.value)}",
+      below_lines(reading) + percentage_lines(data, reading.height),
+    )
+    :above(from, count) => {
+      place = exact(from.value)
+      rest =
+        difference_lines(data, "Above {place}", fraction.from_count(data.total), from.height, count)
+      ("Count above {place}", below_lines(from) + rest)
+    }
+    :between(low, high, count) => {
+      places = "{exact(low.value)} and {exact(high.value)}"
+      rest = difference_lines(data, "Between {places}", high.height, low.height, count)
+      ("Count between {places}", below_lines(low) + below_lines(high) + rest)
+    }
+  }
+
+  Step { heading, ink, lines }
+}
+
+fn percentile_lines(data: Distribution, found: Percentile) -> List<Line> {
+  Reading { height, class, .. } = found.reading
+  opening: List<Line> = [
+    :prose(
+      "h = {operand(found.percent)}% of {data.total} = {exact(height)} is reached in "
+        + "{range(class.lower, class.upper)}."
+    ),
+  ]
+  opening + graph_working.value_lines(data, found.reading, symbol(found))
+}
+
+fn below_lines(reading: Reading) -> List<Line> {
+  Reading { height, class, value } = reading
+  name = "Below {exact(value)}"
+  answer: Line = :answer(name, count_text(height))
+  if reading.is_on_boundary() {
+    return [:prose("{exact(value)} is a boundary, so take its running total."), answer]
+  }
+
+  [
+    :prose("{exact(value)} is in {range(class.lower, class.upper)}."),
+    :equation(
+      [:run(name)],
+      [
+        :run("{class.before} +"),
+        :over("{operand(value)} − {operand(class.lower)}", operand(class.width())),
+        :run("× {class.count}"),
+      ],
+    ),
+    answer,
+  ]
+}
+
+// Shows that `count` is `larger` less `smaller`, and then its percentage.
+fn difference_lines(
+  data: Distribution,
+  name: Str,
+  larger: Fraction,
+  smaller: Fraction,
+  count: Fraction,
+) -> List<Line> {
+  subtraction: List<Line> = [
+    equals(name, "{operand(larger)} − {operand(smaller)}"),
+    :answer(name, count_text(count)),
+  ]
+  subtraction + percentage_lines(data, count)
+}
+
+fn percentage_lines(data: Distribution, count: Fraction) -> List<Line> {
+  [
+    :equation([:run("Percentage")], [:over(operand(count), "{data.total}"), :run("× 100")]),
+    :answer("Percentage", count_text(answers.percentage(data, count))),
+  ]
+}
