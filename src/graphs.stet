@@ -1,4 +1,5 @@
 // Draws the graphs, with their ruler constructions.
+import ./answers { Answer }
 import ./curve { Reading }
 import ./distribution { Distribution, Point }
 import ./drawing { Drawing, Font, Pen, Spot, rectangle }
@@ -6,9 +7,11 @@ import ./fraction { Fraction, whole }
 import ./graph_working { notation, value_text }
 import ./histogram { Bar, Histogram }
 import ./numerals { exact }
-import ./paper { Axis, Paper, dashed }
+import ./paper { Axis, Construction, Paper, dashed }
 import ./quartiles { Quartile }
+import ./question_working { count_text, inks, symbol }
 import ./scale
+import ./steps { Ink }
 
 // The most centimetres that a graph takes, so that it fits on A4 with its lettering.
 const max_across = 16
@@ -73,9 +76,16 @@ pub fn polygon_of(data: Distribution, variable: Str) -> Drawing {
   sheet.finish()
 }
 
+fn curve_axes(data: Distribution, variable: Str) -> (Axis, Axis) {
+  (
+    across_axis(data, variable, data.first().lower, data.last().upper),
+    up_axis("Cumulative frequency", fraction.from_count(data.total)),
+  )
+}
+
 pub fn curves_of(data: Distribution, variable: Str) -> Drawing {
-  across = across_axis(data, variable, data.first().lower, data.last().upper)
-  var sheet = Paper(across, up_axis("Cumulative frequency", fraction.from_count(data.total)))
+  (across, up) = curve_axes(data, variable)
+  var sheet = Paper(across, up)
   plot(edit sheet, "falling", data.falling_curve(), orange)
   plot(edit sheet, "rising", data.rising_curve(), blue)
 
@@ -109,4 +119,47 @@ fn label_height(edit sheet: Paper, quartile: Quartile, reading: Reading) {
   }
 
   sheet.label("height", at, text, font, :start)
+}
+
+// Returns as many graphs of the rising curve as it takes to give each answer its own ink.
+pub fn questions_of(data: Distribution, all: [Answer], variable: Str) -> List<Drawing> {
+  (across, up) = curve_axes(data, variable)
+  all.chunks(inks.size).map(group => {
+    var constructions = List<Construction>()
+    for i, answer in group {
+      constructions.append(constructions_for(data, answer, inks[i]))
+    }
+
+    var sheet = Paper(across, up, paper.margin_for(constructions))
+    plot(edit sheet, "rising", data.rising_curve(), blue)
+    sheet.construct(constructions)
+    sheet.add_key("rising (less than)", blue)
+    sheet.finish()
+  })
+}
+
+fn constructions_for(data: Distribution, answer: Answer, ink: Ink) -> List<Construction> {
+  match answer {
+    :percentile(found) | :top(_, found) => [
+      Construction {
+        corner: found.reading.point(),
+        direction: :across_and_down,
+        value: "{symbol(found)} = {value_text(data, found.reading.value)}",
+        height: exact(found.reading.height),
+        ink,
+      },
+    ]
+    :below(reading) | :above(reading, _) => [upward(reading, ink)]
+    :between(low, high, _) => [upward(low, ink), upward(high, ink)]
+  }
+}
+
+fn upward(reading: Reading, ink: Ink) -> Construction {
+  Construction {
+    corner: reading.point(),
+    direction: :up_and_across,
+    value: exact(reading.value),
+    height: count_text(reading.height),
+    ink,
+  }
 }

@@ -1,4 +1,6 @@
 // Squared paper with numbered axes, on which a graph is plotted in its own units.
+part constructions
+
 import ./distribution { Point }
 import ./drawing { Anchor, Drawing, Font, Pen, Spot, rectangle }
 import ./fraction { Fraction, whole }
@@ -28,7 +30,7 @@ fn Axis.widest_number(self) -> F64 {
 // A value that a construction lands on, to be written under the axis at `x`.
 data Tag { x: F64, text: Text, ink: Ink }
 
-fn Tag.half_width(self) -> F64 { tag_font.width_of(@text) / 2.0 + 1.5 }
+fn Tag.slot(self) -> Slot { Slot { at: @x, reach: tag_font.width_of(@text) / 2.0 + 1.5 } }
 
 // A straight piece of a plotted line, or a dot if both its ends are the same. `radius` is half of
 // its thickness.
@@ -61,8 +63,9 @@ pub type Paper {
   pub drawing: Drawing,
 }
 
-pub fn Paper.new(across: Axis, up: Axis) -> Paper {
-  left = max(up.widest_number() + 8.0, across.widest_number() / 2.0)
+// `margin` is left free between the vertical axis's title and its numbers.
+pub fn Paper.new(across: Axis, up: Axis, margin: F64 = 0.0) -> Paper {
+  left = max(up.widest_number() + 8.0 + margin, across.widest_number() / 2.0)
   origin = Spot { x: left, y: caption_height + up.length() }
   var paper = Paper { across, up, origin, drawing: Drawing() }
   paper.rule_lines(small_squares, Pen { role: "grid", color: "#cfe6ee", width: 0.1 })
@@ -125,10 +128,16 @@ pub fn Paper.drop_from(edit self, point: Point, text: Str, ink: Ink) {
   @join([point, landing], dashed("drop", ink))
   @dot(point, 0.9, ink.color)
   foot = @spot(landing)
-  barbs = foot.y - 2.4
-  arrow = [foot, Spot { x: foot.x - 0.9, y: barbs }, Spot { x: foot.x + 0.9, y: barbs }]
-  @drawing.shape("arrow", arrow, ink.color)
+  @drawing.shape("arrow", arrow_down(foot), ink.color)
   @tags.push(Tag { x: foot.x, text, ink })
+}
+
+fn arrow_down(tip: Spot) -> List<Spot> {
+  [tip, Spot { x: tip.x - 0.9, y: tip.y - 2.4 }, Spot { x: tip.x + 0.9, y: tip.y - 2.4 }]
+}
+
+fn arrow_left(tip: Spot) -> List<Spot> {
+  [tip, Spot { x: tip.x + 2.4, y: tip.y - 0.9 }, Spot { x: tip.x + 2.4, y: tip.y + 0.9 }]
 }
 
 // The top left and bottom right corners of the patch behind a label.
@@ -169,7 +178,7 @@ pub fn Paper.finish(take self) -> Drawing {
   far = @far_corner()
   corner = [Spot { x: @origin.x, y: far.y }, @origin, Spot { x: far.x, y: @origin.y }]
   @drawing.line(corner, Pen { role: "axes", color: Ink.plain.color, width: 0.4 })
-  @write_tags()
+  @write_tags(@tags, avoids_numbers: false)
   @write_numbers()
 
   var baseline = @drawing.height
@@ -203,17 +212,24 @@ fn Paper.write_keys(edit self, baseline: F64) {
   }
 }
 
-fn Paper.write_numbers(edit self) {
-  tick = Pen { role: "tick", color: Ink.plain.color, width: 0.3 }
-
-  // Long numbers don't fit under every line.
+// The numbers along each axis, with where they're written. Long ones don't fit under every line.
+fn Paper.numbers_across(self) -> List<(Spot, Text)> {
   stride =
     ((@across.widest_number() + 1.5) / square).ceil().to_int() else panic("a width is finite")
+  var shown = List<(Spot, Text)>()
   for i, text in @across.numbers() {
     if i % stride != 0 { continue }
-    x = @origin.x + F64(i) * square
-    @drawing.line([Spot { x, y: @origin.y }, Spot { x, y: @origin.y + 1.2 }], tick)
-    @label("across", Spot { x, y: @origin.y + 4.4 }, text, number_font, :middle)
+    shown.push((Spot { x: @origin.x + F64(i) * square, y: @origin.y + 4.4 }, text))
+  }
+
+  shown
+}
+
+fn Paper.write_numbers(edit self) {
+  tick = Pen { role: "tick", color: Ink.plain.color, width: 0.3 }
+  for (at, text) in @numbers_across() {
+    @drawing.line([Spot { x: at.x, y: @origin.y }, Spot { x: at.x, y: @origin.y + 1.2 }], tick)
+    @label("across", at, text, number_font, :middle)
   }
 
   for i, text in @up.numbers() {
@@ -223,14 +239,17 @@ fn Paper.write_numbers(edit self) {
   }
 }
 
-fn Paper.write_tags(edit self) {
-  centres = spread(@tags, @far_corner().x + 4.0)
+// The tags have to go from left to right. A leader passes behind the axis's numbers, unless
+// `avoids_numbers` is set. Then it starts below any that's in its way.
+fn Paper.write_tags(edit self, tags: [Tag], avoids_numbers: Bool) {
+  centres = spread(tags.map(tag => tag.slot()), @far_corner().x + 4.0)
   y = @origin.y
-  for i, tag in @tags {
+  for i, tag in tags {
     x = centres[i]
     pen = Pen { role: "leader", color: tag.ink.color, width: 0.2 }
+    path = [Spot { x: tag.x, y }, Spot { x: tag.x, y: y + 5.5 }, Spot { x, y: y + 9.0 }]
     @drawing.line(
-      [Spot { x: tag.x, y }, Spot { x: tag.x, y: y + 5.5 }, Spot { x, y: y + 9.0 }],
+      if avoids_numbers and @has_number_under(tag.x) { path[1..] } else { path[..] },
       pen,
     )
     font = Font { ..tag_font, color: tag.ink.color }
@@ -238,47 +257,57 @@ fn Paper.write_tags(edit self) {
   }
 }
 
-// Returns a centre for each tag, near its own x, so that none overlap. They only pass `right` if
-// they can't all fit before it.
-fn spread(tags: [Tag], right: F64) -> List<F64> {
-  // Halfway between pushing every tag left and pushing every tag right, a crowd stays centred.
-  wanted = tags.map(tag => tag.x)
-  leftward = pushed_left(tags, wanted, F64.infinity())
-  rightward = pushed_right(tags, wanted, -F64.infinity())
-  centred = List.filled_by(tags.size, i => (leftward[i] + rightward[i]) / 2.0)
-  pushed_right(tags, pushed_left(tags, centred, right), 0.0)
+fn Paper.has_number_under(self, x: F64) -> Bool {
+  @numbers_across().any(((at, text)) => {
+    (from, to) = patch_for(at, text, number_font, :middle)
+    from.x - clearance <= x <= to.x + clearance
+  })
 }
 
-fn pushed_left(tags: [Tag], take centres: List<F64>, right: F64) -> List<F64> {
-  var limit = right
-  for i, tag in reverse tags {
-    centres[i] = min(centres[i], limit - tag.half_width())
-    limit = centres[i] - tag.half_width()
+// Where a label would be centred along an axis, and how much room it needs on each side.
+data Slot { at: F64, reach: F64 }
+
+// Returns a centre for each label, near its own place, so that none overlap. They only pass `end`
+// if they can't all fit before it.
+fn spread(slots: [Slot], end: F64) -> List<F64> {
+  // Halfway between pushing every label back and pushing every label on, a crowd stays centred.
+  wanted = slots.map(slot => slot.at)
+  back = pushed_back(slots, wanted, F64.infinity())
+  on = pushed_on(slots, wanted, -F64.infinity())
+  centred = List.filled_by(slots.size, i => (back[i] + on[i]) / 2.0)
+  pushed_on(slots, pushed_back(slots, centred, end), 0.0)
+}
+
+fn pushed_back(slots: [Slot], take centres: List<F64>, end: F64) -> List<F64> {
+  var limit = end
+  for i, slot in reverse slots {
+    centres[i] = min(centres[i], limit - slot.reach)
+    limit = centres[i] - slot.reach
   }
 
   centres
 }
 
-fn pushed_right(tags: [Tag], take centres: List<F64>, left: F64) -> List<F64> {
-  var limit = left
-  for i, tag in tags {
-    centres[i] = max(centres[i], limit + tag.half_width())
-    limit = centres[i] + tag.half_width()
+fn pushed_on(slots: [Slot], take centres: List<F64>, start: F64) -> List<F64> {
+  var limit = start
+  for i, slot in slots {
+    centres[i] = max(centres[i], limit + slot.reach)
+    limit = centres[i] + slot.reach
   }
 
   centres
 }
 
 test "a crowd of tags is centred under its constructions" {
-  centres = spread([79.0, 80.0, 81.0].map(x => Tag { x, text: "Mode", ink: :mode }), 160.0)
+  centres = spread([79.0, 80.0, 81.0].map(x => Tag { x, text: "Mode", ink: :mode }.slot()), 160.0)
   expect (centres[1] - 80.0).abs() < 0.001
 }
 
 test "tags never overlap or leave the left edge" (places: List<u8>) {
-  tags = places.sorted().map(x => Tag { x: F64(x), text: "Mode = {x}", ink: :mode })
+  slots = places.sorted().map(x => Tag { x: F64(x), text: "Mode = {x}", ink: :mode }.slot())
   var edge = 0.0
-  for i, centre in spread(tags, 160.0) {
-    expect centre - tags[i].half_width() >= edge - 0.001
-    edge = centre + tags[i].half_width()
+  for i, centre in spread(slots, 160.0) {
+    expect centre - slots[i].reach >= edge - 0.001
+    edge = centre + slots[i].reach
   }
 }

@@ -1,7 +1,7 @@
 // These measure the paper itself. Their lengths are written out, so that they can't follow a slip
 // in the program's constants.
 import ./lessons { Lesson }
-import ./ruler { Ruler }
+import ./ruler { Ruler, touches }
 import ./samples { number }
 import ./sections { Section }
 
@@ -122,18 +122,6 @@ test "a construction leads to its own value, in the ink of its answer" (
   inks = drawn.attributes("drop", "stroke")
   expect inks == drawn.attributes("tag", "fill")
   expect inks == drawn.attributes("answer", "fill")[..inks.size]
-}
-
-// Whether any of the straight line from `a` to `b` is within `margin` of a rectangle. It misses
-// only if it's off to one side, or has all four corners on the same side of it.
-fn touches(a: Spot, b: Spot, corners: [Spot], margin: F64) -> Bool {
-  low = Spot { x: corners[0].x - margin, y: corners[0].y - margin }
-  high = Spot { x: corners[2].x + margin, y: corners[2].y + margin }
-  if max(a.x, b.x) < low.x or min(a.x, b.x) > high.x { return false }
-  if max(a.y, b.y) < low.y or min(a.y, b.y) > high.y { return false }
-
-  sides = rectangle(low, high).map(c => (b.x - a.x) * (c.y - a.y) - (b.y - a.y) * (c.x - a.x))
-  sides.any(side => side <= 0.0) and sides.any(side => side >= 0.0)
 }
 
 test "no lettering covers any of what's plotted" (lesson: Lesson, graph: Graph) {

@@ -1,5 +1,5 @@
 // Measures a finished SVG as a pupil would, knowing only the numbers that are printed on its axes.
-import ./drawing { Drawing, Spot }
+import ./drawing { Anchor, Drawing, Font, Spot, rectangle }
 import ./fraction { Fraction }
 import ./lessons { Lesson }
 import ./problem
@@ -169,4 +169,45 @@ pub fn Ruler.is_on_grid(self, role: Str) -> Bool {
   @spots(role).all(spots => spots.all(spot => {
     axes[0].x <= spot.x <= axes[2].x and axes[0].y <= spot.y <= axes[2].y
   }))
+}
+
+// Whether any of the straight line from `a` to `b` is within `margin` of a rectangle. It misses
+// only if it's off to one side, or has all four corners on the same side of it.
+pub fn touches(a: Spot, b: Spot, corners: [Spot], margin: F64) -> Bool {
+  low = Spot { x: corners[0].x - margin, y: corners[0].y - margin }
+  high = Spot { x: corners[2].x + margin, y: corners[2].y + margin }
+  if max(a.x, b.x) < low.x or min(a.x, b.x) > high.x { return false }
+  if max(a.y, b.y) < low.y or min(a.y, b.y) > high.y { return false }
+
+  sides = rectangle(low, high).map(c => (b.x - a.x) * (c.y - a.y) - (b.y - a.y) * (c.x - a.x))
+  sides.any(side => side <= 0.0) and sides.any(side => side >= 0.0)
+}
+
+// A rectangle around each piece of a graph's lettering, from the top of its capitals to the bottom
+// of its brackets.
+pub fn Ruler.lettering(self) -> List<List<Spot>> {
+  var boxes = List<List<Spot>>(), pivot: Spot? = none
+  for line in @svg.lines() {
+    if line.contains("rotate(-90)") {
+      (x, y) = between(line, "translate(", ")").cut(' ')
+      pivot = Spot { x: float(x), y: float(y else "") }
+    }
+
+    if not line.starts_with("<text") { continue }
+
+    size = float(between(line, "font-size=\"", "\""))
+    width = Font { size, is_bold: line.contains("\"bold\"") }.width_of(between(line, ">", "<"))
+    anchor = Anchor.from_name(between(line, "text-anchor=\"", "\"")) else panic("no such anchor")
+    at = spot_in(line, "x", "y")
+    right = at.x + width * anchor.share_after
+    (from, to) =
+      (Spot { x: right - width, y: at.y - 0.8 * size }, Spot { x: right, y: at.y + 0.22 * size })
+    boxes.push(match pivot.take() {
+      some(p) =>
+        rectangle(Spot { x: p.x + from.y, y: p.y - to.x }, Spot { x: p.x + to.y, y: p.y - from.x })
+      none => rectangle(from, to)
+    })
+  }
+
+  boxes
 }

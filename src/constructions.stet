@@ -1,0 +1,90 @@
+// Constructions that go from one axis to the other, and are labelled at both ends. The labels are
+// all outside the grid, where nothing that's plotted can be in their way, however crowded it is.
+part of paper
+
+const height_font = Font { size: 3.1, is_bold: true }
+const height_spacing = 3.4
+const leader_length = 3.5  // of the slanting part, between the axis's numbers and a height
+
+pub type Direction = across_and_down | up_and_across
+
+// A dashed line that turns at `corner`. `value` and `height` are written at its ends.
+pub data Construction { corner: Point, direction: Direction, value: Text, height: Text, ink: Ink }
+
+// An estimate goes under its fraction, which keeps the margin narrow.
+fn Construction.height_lines(self) -> List<Text> {
+  (fraction, some(estimate)) = @height.cut_text(" ≈ ") else return [@height]
+  [fraction, "≈ {estimate}"]
+}
+
+// The margin that a Paper needs for the heights of these constructions.
+pub fn margin_for(all: [Construction]) -> F64 {
+  widths = all.flat_map(each => each.height_lines()).map(line => height_font.width_of(line))
+  widths.max().map(width => width + leader_length) else 0.0
+}
+
+// Draws all of a graph's constructions, whose corners have to be on a curve that never falls.
+pub fn Paper.construct(edit self, all: [Construction]) {
+  for each in all { @draw_construction(each) }
+
+  // From left to right is then also from the bottom to the top.
+  var rising = copy all
+  rising.sort_with((a, b) => a.corner.x.is_below(b.corner.x))
+  tags = rising.map(each => Tag { x: @spot(each.corner).x, text: each.value, ink: each.ink })
+  @write_tags(tags, avoids_numbers: true)
+  @write_heights(rising.reversed())
+}
+
+fn Paper.draw_construction(edit self, construction: Construction) {
+  Construction { corner, direction, ink, .. } = construction
+  side = Point { x: @across.scale.start, y: corner.y }
+  foot = Point { x: corner.x, y: whole(0) }
+  match direction {
+    :across_and_down => {
+      @join([side, corner], dashed("level", ink))
+      @join([corner, foot], dashed("drop", ink))
+      @drawing.shape("arrow", arrow_down(@spot(foot)), ink.color)
+    }
+    :up_and_across => {
+      @join([foot, corner], dashed("riser", ink))
+      @join([corner, side], dashed("level", ink))
+      @drawing.shape("arrow", arrow_left(@spot(side)), ink.color)
+    }
+  }
+
+  @dot(corner, 0.9, ink.color)
+}
+
+// Writes the heights in the margin, from the top down. A leader starts beyond any of the axis's
+// numbers that's in its way.
+fn Paper.write_heights(edit self, falling: [Construction]) {
+  slots = falling.map(each => Slot {
+    at: @spot(each.corner).y,
+    reach: F64(each.height_lines().size) * height_spacing / 2.0 + 0.6,
+  })
+
+  // They stop short of the numbers under the axis, of which a long one may reach into the margin.
+  centres = spread(slots, @origin.y + 2.0)
+  bend = @origin.x - @up.widest_number() - 2.5
+  end = bend - leader_length
+  for i, each in falling {
+    y = slots[i].at
+    path = [Spot { x: @origin.x, y }, Spot { x: bend, y }, Spot { x: end + 0.7, y: centres[i] }]
+    pen = Pen { role: "side-leader", color: each.ink.color, width: 0.2 }
+    @drawing.line(if @has_number_beside(y) { path[1..] } else { path[..] }, pen)
+
+    lines = each.height_lines()
+    font = Font { ..height_font, color: each.ink.color }
+    first = centres[i] + 1.1 - F64(lines.size - 1) * height_spacing / 2.0
+    for row, line in lines {
+      role = if row == 0 { "height" } else { "estimate" }
+      @drawing.write(role, Spot { x: end, y: first + F64(row) * height_spacing }, line, font, :end)
+    }
+  }
+}
+
+// Every centimetre line has a number, which is centred on it.
+fn Paper.has_number_beside(self, y: F64) -> Bool {
+  squares = (@origin.y - y) / square
+  (squares - squares.round()).abs() * square < number_font.size / 2.0 + 2.0 * clearance
+}
