@@ -1,6 +1,6 @@
 # ogive
 
-Draws worked graphs from a grouped frequency table, for teaching. It repairs the class boundaries, solves for a missing count, and makes one SVG sheet with a histogram, a frequency polygon, and the rising and falling cumulative curves. Dashed ruler constructions find the mode, the median and the quartiles, with the arithmetic beside them, step by step, in exact fractions.
+Draws worked graphs from a grouped frequency table, for teaching. It repairs the class boundaries, solves for a missing count, and makes one SVG sheet with a histogram, a frequency polygon, and the rising and falling cumulative curves. Dashed ruler constructions find the mode, the median and the quartiles, with the arithmetic beside them, step by step, in exact fractions. It also answers your own questions from the curve, such as how many scored above 55.
 
 ## Running it
 Build it with `stet build`, which writes tmp/main. Then:
@@ -9,9 +9,9 @@ Build it with `stet build`, which writes tmp/main. Then:
     tmp/main examples/heights.txt --only curves > curves.svg
     printf '0-10 10\n10-15 15\n15-35 40\n' | tmp/main --text
 
-`--only` keeps one section, and can be repeated: `totals`, `histogram`, `polygon` or `curves`. `--text` gives just the working, as plain text. The SVG is measured in millimetres, so at 100% its squares are real centimetres. The whole sheet is long, but one section usually fits on A4 on its side.
+`--only` keeps one section, and can be repeated: `totals`, `histogram`, `polygon`, `curves` or `questions`. `--text` gives just the working, as plain text. The SVG is measured in millimetres, so at 100% its squares are real centimetres. The whole sheet is long, but one section usually fits on A4 on its side, unless it has many questions.
 
-It exits with 1 if the table is refused, with 2 for a wrong option, a file that can't be read or an `--out` that would overwrite the table, and with 3 if the output can't be written.
+It exits with 1 if the table is refused or has no questions for `--only questions`, with 2 for a wrong option, a file that can't be read or an `--out` that would overwrite the table, and with 3 if the output can't be written.
 
 ## Writing a table
     title: Marks in the spring test
@@ -33,6 +33,21 @@ It exits with 1 if the table is refused, with 2 for a wrong option, a file that 
 - If the widths differ, a bar's height is its frequency density, and the mode is in the tallest bar, which may not have the largest count.
 
 NOTES.md says how ties, empty classes and other odd tables are treated.
+
+## Asking questions
+Up to twelve `ask:` lines can go anywhere in the table, in capitals or not. Their numbers can be decimals or fractions.
+
+    ask: percentile 90
+    ask: top 25%
+    ask: below 55
+    ask: above 39.5
+    ask: between 35 and 55
+
+They're answered in the order written, from the finished table, in a last section that has three to a graph. examples/questions.txt has these five.
+
+- `percentile p` is where the rising curve first reaches p% of N, and `top p%` is percentile 100 − p. p has to be above 0 and below 100.
+- `below` is the rising curve's height at that value, `above` is N less that, and `between` is the difference of two heights, with the lower value written first. Each ends with its percentage of N. A count is never rounded to a whole number.
+- A value is a place on the axis, from the first boundary to the last, and the gap never moves it. With whole marks in 30-39 and 40-49, ask `below 39.5` for those who missed a pass mark of 40.
 
 ## How far it can be trusted
 **Proved,** for every table that's accepted and every run that finishes. The proofs start from the rows as they were read, and end at exact values, before anything is written or drawn.

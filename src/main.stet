@@ -41,7 +41,7 @@ fn write_output(out: Path?, output: Str, table_text: Str) {
 fn run(options: Options) {
   text = read_table(options) catch io.Error(e) { fail Failure.bad_input("{e}") }
   solved = problem.solve(text) catch e { fail Failure.refused(e.message) }
-  chosen = Section.all.filter(section => options.only.is_empty() or options.only.has(section))
+  chosen = sections.choose(solved, options.only) catch e { fail Failure.refused(e.message) }
   output = if options.text {
     sections.plain_text(solved, chosen)
   } else {

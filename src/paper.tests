@@ -97,7 +97,7 @@ test "the constructions are dashed and on the grid, and the graph's own lines ar
   graph: Graph,
 ) {
   drawn = Ruler.of_lesson(lesson, graph)
-  for role in ["diagonal", "level", "drop"] {
+  for role in ["diagonal", "level", "drop", "riser"] {
     expect drawn.is_on_grid(role) and drawn.lengths(role, "stroke-width").all(width => width > 0.0)
     for pattern in drawn.attributes(role, "stroke-dasharray") {
       lengths = pattern.words().filter_map(word => word.to_float())
@@ -110,9 +110,12 @@ test "the constructions are dashed and on the grid, and the graph's own lines ar
   }
 }
 
+// The questions' labels go by other rules, which question_graphs.tests has.
+type StandardGraph = Graph where it is not :questions
+
 test "a construction leads to its own value, in the ink of its answer" (
   lesson: Lesson,
-  graph: Graph,
+  graph: StandardGraph,
 ) {
   drawn = Ruler.of_lesson(lesson, graph)
   leaders = drawn.spots("leader")

@@ -21,6 +21,12 @@ pub type Ask =
 
 pub data Quiz { lesson: Lesson, asks: List<Ask> } where 1 <= asks.size <= 12
 
+// The lesson with one graph's worth of questions, for the tests that go through every section.
+pub fn short_quiz(lesson: Lesson) -> Quiz {
+  (early, late) = (Place { class: 0, sixths: 2 }, Place { class: 5, sixths: 5 })
+  Quiz { lesson, asks: [:top(30), :above(late), :between(early, late)] }
+}
+
 fn Quiz.value_at(self, place: Place) -> Fraction {
   index = Int(place.class) % @lesson.size()
   @lesson.boundary(index).plus(@lesson.width(index).times(whole(place.sixths)).over(whole(6)))

@@ -3,6 +3,7 @@ import ./drawing { Anchor, Drawing, Font, Spot, rectangle }
 import ./fraction { Fraction }
 import ./lessons { Lesson }
 import ./problem
+import ./quizzes { short_quiz }
 import ./sections { Section }
 import ./sheet
 
@@ -12,9 +13,11 @@ pub fn Ruler.new(graph: Drawing) -> Ruler { Ruler { svg: graph.svg("") } }
 
 pub fn Ruler.of_svg(svg: Str) -> Ruler { Ruler { svg } }
 
-// Takes a lesson all the way from its text to one section of the sheet.
+// Takes a lesson all the way from its text to one section of the sheet. It only has questions if
+// that section needs them.
 pub fn Ruler.of_lesson(lesson: Lesson, section: Section) -> Ruler {
-  Ruler { svg: sheet.svg(problem.solve(lesson.text()), [section]) }
+  text = if section is :questions { short_quiz(lesson).text() } else { lesson.text() }
+  Ruler { svg: sheet.svg(problem.solve(text), [section]) }
 }
 
 pub fn Ruler.elements(self, role: Str) -> List<Str> {

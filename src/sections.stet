@@ -1,6 +1,8 @@
 // The sections of a worked sheet, and the steps in each.
 import ./graph_working
 import ./problem { Problem }
+import ./question_working
+import ./refusal { Refusal }
 import ./steps { Step }
 import ./table_working
 
@@ -9,14 +11,33 @@ pub table Section | heading: Str {
   histogram       | "Histogram and mode"
   polygon         | "Frequency polygon"
   curves          | "Cumulative curves, median and quartiles"
+  questions       | "Questions from the curve"
 }
 
-pub fn Section.steps(self, solved: Problem) -> List<Step> {
+// Returns the sections that `only` names, or if it's empty, all that the table has.
+pub fn choose(solved: Problem, only: [Section]) -> List<Section> {
+  has_questions = not solved.answers.is_empty()
+  if only.is_empty() {
+    return Section.all.filter(section => section != :questions or has_questions)
+  }
+
+  if only.has(:questions) and not has_questions {
+    fail Refusal {
+      message: "the table has no questions. To ask one, add a line such as ask: percentile 90",
+    }
+  }
+
+  Section.all.filter(section => only.has(section))
+}
+
+// Returns the steps that go beside each of the section's figures.
+pub fn Section.steps_by_figure(self, solved: Problem) -> List<List<Step>> {
   match self {
-    :totals => table_working.steps_for(solved)
-    :histogram => graph_working.histogram_steps(solved.data)
-    :polygon => graph_working.polygon_steps(solved.data)
-    :curves => graph_working.curve_steps(solved.data)
+    :totals => [table_working.steps_for(solved)]
+    :histogram => [graph_working.histogram_steps(solved.data)]
+    :polygon => [graph_working.polygon_steps(solved.data)]
+    :curves => [graph_working.curve_steps(solved.data)]
+    :questions => question_working.steps_by_graph(solved.data, solved.answers)
   }
 }
 
@@ -24,7 +45,9 @@ pub fn Section.steps(self, solved: Problem) -> List<Step> {
 pub fn plain_text(solved: Problem, sections: [Section]) -> Text {
   var paragraphs = List<Text>()
   for section in sections {
-    for step in section.steps(solved) { paragraphs.push(step.plain_text(paragraphs.size + 1)) }
+    for beside in section.steps_by_figure(solved) {
+      for step in beside { paragraphs.push(step.plain_text(paragraphs.size + 1)) }
+    }
   }
 
   paragraphs.join("\n")

@@ -1,4 +1,4 @@
-// Puts the sections on one page, each with its figure on the left and its working on the right.
+// Puts the sections on one page, each with its figures on the left and its working on the right.
 import ./drawing { Drawing, Font, Pen, Spot }
 import ./graphs
 import ./problem { Problem }
@@ -10,7 +10,6 @@ import ./typeset
 const page_width = 297.0
 const margin = 10.0
 const gutter = 8.0
-const min_working_width = 88.0
 const max_working_width = 125.0
 
 pub fn svg(solved: Problem, chosen: [Section]) -> Text {
@@ -35,25 +34,34 @@ pub fn svg(solved: Problem, chosen: [Section]) -> Text {
       width: 0.3,
     })
 
-    figure = figure_for(section, solved)
-    left = margin + figure.width + gutter
-    steps = section.steps(solved)
-    width = (page_width - margin - left).clamp(min_working_width, max_working_width)
-    page.place(Spot { x: margin, y: top + 4.0 }, figure)
-    page.place(Spot { x: left, y: top + 4.0 }, typeset.working(steps, step_number, width))
-    step_number += steps.size
+    figures = figures_for(section, solved)
+    widest = figures.map(figure => figure.width).max() else panic("a chosen section has a figure")
+    left = margin + widest + gutter
+    width = (page_width - margin - left).clamp(min_working_width(section), max_working_width)
+    for i, steps in section.steps_by_figure(solved) {
+      y = if i == 0 { top + 4.0 } else { page.height + gutter }
+      page.place(Spot { x: margin, y }, figures[i])
+      page.place(Spot { x: left, y }, typeset.working(steps, step_number, width))
+      step_number += steps.size
+    }
   }
 
   page.reach(Spot { x: page.width + margin, y: page.height + margin })
   page.svg(title)
 }
 
-fn figure_for(section: Section, solved: Problem) -> Drawing {
+// The questions' graphs are wider than the others, by the margin that has their heights.
+fn min_working_width(section: Section) -> F64 {
+  if section is :questions { 70.0 } else { 88.0 }
+}
+
+fn figures_for(section: Section, solved: Problem) -> List<Drawing> {
   variable = solved.entry.variable else "Value"
   match section {
-    :totals => typeset.table_of(table_working.columns(solved))
-    :histogram => graphs.histogram_of(solved.data, variable)
-    :polygon => graphs.polygon_of(solved.data, variable)
-    :curves => graphs.curves_of(solved.data, variable)
+    :totals => [typeset.table_of(table_working.columns(solved))]
+    :histogram => [graphs.histogram_of(solved.data, variable)]
+    :polygon => [graphs.polygon_of(solved.data, variable)]
+    :curves => [graphs.curves_of(solved.data, variable)]
+    :questions => graphs.questions_of(solved.data, solved.answers, variable)
   }
 }

@@ -1,5 +1,6 @@
 import ./lessons { Lesson }
 import ./problem
+import ./quizzes { Quiz, short_quiz }
 import ./ruler { Mark, Ruler }
 import ./sections
 
@@ -12,7 +13,8 @@ test "the values under the graphs are the answers in the working beside them" (l
 }
 
 test "a sheet is as wide as A4 on its side, and numbers its steps straight through" {
-  text = svg(problem.solve("title: Marks\n10-19 3\n20-29 5\n30-39 4"), Section.all)
+  solved = problem.solve("title: Marks\n10-19 3\n20-29 5\n30-39 4")
+  text = svg(solved, sections.choose(solved, []))
   expect text.contains(` width="297mm" `) and text.contains(`viewBox="0 0 297 `)
   expect Ruler.of_svg(text).texts("title") == ["Marks"]
   expect Ruler.of_svg(text).texts("step").join(" ") == "1 2 3 4 5 6 7 8 9 10 11"
@@ -50,7 +52,10 @@ test "the sheet's working reads the same as the plain text" (lesson: Lesson, sec
 
   words = pieces[1..].map(piece => if piece.role == "step" { "{piece.text}." } else { piece.text })
   expect words.join(" ")
-    == sections.plain_text(problem.solve(lesson.text()), [section]).words().list().join(" ")
+    == sections.plain_text(problem.solve(short_quiz(lesson).text()), [section])
+      .words()
+      .list()
+      .join(" ")
 }
 
 test "each cell on the sheet is in its own row, under its own heading" (lesson: Lesson) {
@@ -71,8 +76,10 @@ test "each cell on the sheet is in its own row, under its own heading" (lesson: 
 test "each section has its working beside its figure, and they're all on the page" (
   lesson: Lesson,
 ) {
-  page = Ruler.of_svg(svg(problem.solve(lesson.text()), Section.all))
-  figure_roles = ["cell", "grid", "across", "up", "tag", "height", "scale", "axis", "key"]
+  page = Ruler.of_svg(svg(problem.solve(short_quiz(lesson).text()), Section.all))
+  figure_roles = [
+    "cell", "grid", "across", "up", "tag", "height", "estimate", "scale", "axis", "key",
+  ]
   working_roles = ["step", "heading", "prose", "term", "name", "answer"]
   marks = page.marks(["section"][..] + figure_roles + working_roles)
   corner = page.page_corner()
@@ -91,5 +98,59 @@ test "each section has its working beside its figure, and they're all on the pag
     for mark in section {
       expect (mark.at.x < first_step.at.x) == figure_roles.has(mark.role)
     }
+  }
+}
+
+const marks_table = "median: 47\n10-29 6\n30-39 10\n40-49 ?\n50-59 11\n60-69 9\n70-89 2\n"
+
+test "everyday questions fit on A4 beside the widest graph, and are numbered on" {
+  asks = ["percentile 90", "top 25%", "below 55", "above 39.5", "between 35 and 55"]
+  solved = problem.solve(marks_table + asks.map(ask => "ask: {ask}\n").join(""))
+  page = Ruler.of_svg(svg(solved, sections.choose(solved, [])))
+  expect page.page_corner().x == 297.0
+  expect page.texts("section").last() == "Questions from the curve"
+  expect page.texts("step") == List.filled_by(18, i => "{i + 1}")
+}
+
+test "each question's step is beside its own graph, which has its numbers in its ink" (quiz: Quiz) {
+  whole_page = svg(problem.solve(quiz.text()), [:questions])
+  roles = ["grid", "scale", "key", "tag", "height", "step", "prose", "term", "answer"]
+  marks = Ruler.of_svg(whole_page).marks(roles)
+
+  // In the file, each graph begins with its grid, and is followed by its steps.
+  var panels = List<List<Mark>>()
+  for i, mark in marks {
+    if mark.role == "grid" and (i == 0 or marks[i - 1].role != "grid") { panels.push([]) }
+    panels[panels.size - 1].push(mark)
+  }
+
+  expect panels.size == quiz.asks.size.ceil_div(3)
+  for graph, panel in panels {
+    numbers = panel.filter(mark => mark.role == "step")
+    asked = List.filled_by(min(3, quiz.asks.size - 3 * graph), i => "{3 * graph + i + 2}")
+    expect numbers.map(mark => mark.text) == if graph == 0 { ["1"] + asked } else { asked }
+    expect (
+      numbers[0].at.y - (panel.first_where(mark => mark.role == "scale")?.at.y else 0.0)
+    ).abs() < 1.0
+    for mark in panel {
+      expect (mark.at.x < numbers[0].at.x) == roles[..5].has(mark.role)
+      expect graph == 0 or panels[graph - 1].all(above => above.at.y + 5.0 < mark.at.y)
+    }
+  }
+}
+
+test "a question's labels have the ink and the numbers of its step" (lesson: Lesson) {
+  page = Ruler.of_lesson(lesson, :questions)
+  inks = page.attributes("heading", "fill")[1..]
+  expect page.attributes("level", "stroke") == [inks[0], inks[1], inks[2], inks[2]]
+
+  names = page.texts("name")
+  results = List.filled_by(names.size, i => "{names[i]} {page.texts("answer")[i]}")
+  expect page.texts("tag").has(results[0])
+  heights = page.marks(["height", "estimate"]).map(mark => mark.text).join(" ").replace(" ≈ ", "≈")
+  for result in results.filter(result => result.starts_with("Below ")) {
+    (value, height) = result.trim_prefix("Below ").cut_text(" = ")
+    expect page.texts("tag").has(value)
+      and heights.words().has((height else "").replace(" ≈ ", "≈"))
   }
 }

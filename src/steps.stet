@@ -10,7 +10,7 @@ pub table Ink     | color: Str {
   median          | "#c62828"
   upper_quartile  | "#6a3fb5"
   first_question  | "#b45309"
-  second_question | "#0f766e"
+  second_question | "#15803d"
   third_question  | "#a21caf"
 }
 
