@@ -25,7 +25,9 @@ pub fn margin_for(all: [Construction]) -> F64 {
 
 // Draws all of a graph's constructions, whose corners have to be on a curve that never falls.
 pub fn Paper.construct(edit self, all: [Construction]) {
-  for each in all { @draw_construction(each) }
+  for i, each in all {
+    @draw_construction(each, all[..i].count(earlier => earlier.corner == each.corner))
+  }
 
   // From left to right is then also from the bottom to the top.
   var rising = copy all
@@ -35,19 +37,21 @@ pub fn Paper.construct(edit self, all: [Construction]) {
   @write_heights(rising.reversed())
 }
 
-fn Paper.draw_construction(edit self, construction: Construction) {
+// It leaves out a dash for each of the constructions that are `beneath` it, so that they still
+// show.
+fn Paper.draw_construction(edit self, construction: Construction, beneath: Size) {
   Construction { corner, direction, ink, .. } = construction
   side = Point { x: @across.scale.start, y: corner.y }
   foot = Point { x: corner.x, y: whole(0) }
   match direction {
     :across_and_down => {
-      @join([side, corner], dashed("level", ink))
-      @join([corner, foot], dashed("drop", ink))
+      @join([side, corner], dashed("level", ink, beneath))
+      @join([corner, foot], dashed("drop", ink, beneath))
       @drawing.shape("arrow", arrow_down(@spot(foot)), ink.color)
     }
     :up_and_across => {
-      @join([foot, corner], dashed("riser", ink))
-      @join([corner, side], dashed("level", ink))
+      @join([foot, corner], dashed("riser", ink, beneath))
+      @join([corner, side], dashed("level", ink, beneath))
       @drawing.shape("arrow", arrow_left(@spot(side)), ink.color)
     }
   }

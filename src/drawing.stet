@@ -4,8 +4,15 @@ import unicode
 
 pub data Spot { x: F64, y: F64 }
 
-// `role` becomes the element's class, so that it can be found or restyled.
-pub data Pen { role: Text, color: Text, width: F64, is_dashed: Bool = false }
+// `role` becomes the element's class, so that it can be found or restyled. A dashed line leaves
+// out `skipped_dashes` after each one that it draws.
+pub data Pen {
+  role: Text,
+  color: Text,
+  width: F64,
+  is_dashed: Bool = false,
+  skipped_dashes: Size = 0,
+}
 
 // Which part of a text is at its position, and how much of the text is to the right of that.
 pub table Anchor | share_after: F64 {
@@ -47,7 +54,7 @@ pub fn Drawing.reach(edit self, spot: Spot) {
 
 pub fn Drawing.line(edit self, spots: [Spot], pen: Pen) {
   for spot in spots { @reach(spot) }
-  dashes = if pen.is_dashed { "1.6 1" } else { "none" }
+  dashes = if pen.is_dashed { "1.6 {short(1.0 + 2.6 * F64(pen.skipped_dashes))}" } else { "none" }
   @parts.push("""
     <polyline class="{pen.role}" points="{listed(spots)}" fill="none" stroke="{pen.color}" stroke-width="{pen.width}" stroke-dasharray="{dashes}"/>
 

@@ -117,8 +117,8 @@ pub fn Paper.dot(edit self, point: Point, radius: F64, color: Str) {
   @strokes.push(Stroke { from: at, to: at, radius })
 }
 
-pub fn dashed(role: Str, ink: Ink) -> Pen {
-  Pen { role, color: ink.color, width: 0.4, is_dashed: true }
+pub fn dashed(role: Str, ink: Ink, skipped_dashes: Size = 0) -> Pen {
+  Pen { role, color: ink.color, width: 0.4, is_dashed: true, skipped_dashes }
 }
 
 // Draws a dashed line from `point` down to the axis, and writes `text` under where it lands. These

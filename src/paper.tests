@@ -99,9 +99,14 @@ test "the constructions are dashed and on the grid, and the graph's own lines ar
   drawn = Ruler.of_lesson(lesson, graph)
   for role in ["diagonal", "level", "drop", "riser"] {
     expect drawn.is_on_grid(role) and drawn.lengths(role, "stroke-width").all(width => width > 0.0)
-    for pattern in drawn.attributes(role, "stroke-dasharray") {
-      lengths = pattern.words().filter_map(word => word.to_float())
-      expect lengths.size == 2 and lengths.all(length => 0.5 <= length <= 3.0)
+    for i, pattern in drawn.attributes(role, "stroke-dasharray") {
+      // Questions that turn at the same point share their dashes out.
+      line = drawn.spots(role)[i]
+      turns = drawn.spots("drop").map(drop => drop[0]) + drawn.spots("riser").map(riser => riser[1])
+      sharing = if graph is :questions { turns.count(turn => line.has(turn)) } else { 1 }
+      expect pattern.words().filter_map(word => word.to_float()) is [dash, gap]
+        and 0.5 <= dash <= 3.0
+        and 0.5 <= gap <= 3.0 * F64(sharing)
     }
   }
 

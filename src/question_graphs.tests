@@ -114,6 +114,12 @@ test "a count's estimate is under its fraction" {
   expect labels[4].at.x == labels[3].at.x and 3.0 < labels[4].at.y - labels[3].at.y < 4.0
 }
 
+test "constructions that coincide leave gaps for each other's dashes" {
+  drawn = graphs_for("0-10 4\nask: below 5\nask: between 2 and 5\nask: above 5")[0]
+  expect drawn.attributes(each("riser", "level"), "stroke-dasharray")
+    == ["1.6 1", "1.6 1", "1.6 3.6", "1.6 6.2"]
+}
+
 fn are_apart(a: [Spot], b: [Spot]) -> Bool {
   a[2].x < b[0].x or b[2].x < a[0].x or a[2].y < b[0].y or b[2].y < a[0].y
 }
