@@ -57,7 +57,15 @@ fn answer_step(data: Distribution, answer: Answer, ink: Ink) -> Step {
     :between(low, high, count) => {
       places = "{exact(low.value)} and {exact(high.value)}"
       rest = difference_lines(data, "Between {places}", high.height, low.height, count)
-      ("Count between {places}", below_lines(low) + below_lines(high) + rest)
+
+      // Lined up with so long a name, the heights' formulas would run off the page.
+      heights = below_lines(low) + below_lines(high)
+      return Step {
+        heading: "Count between {places}",
+        ink,
+        lines: heights + rest,
+        lead_in: heights.size,
+      }
     }
   }
 

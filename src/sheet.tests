@@ -104,7 +104,13 @@ test "each section has its working beside its figure, and they're all on the pag
 const marks_table = "median: 47\n10-29 6\n30-39 10\n40-49 ?\n50-59 11\n60-69 9\n70-89 2\n"
 
 test "everyday questions fit on A4 beside the widest graph, and are numbered on" {
-  asks = ["percentile 90", "top 25%", "below 55", "above 39.5", "between 35 and 55"]
+  asks = [
+    "percentile 90",
+    "top 25%",
+    "below 55",
+    "above 39.5",
+    each("between 35 and 55", "between 31.1 and 60.5"),
+  ]
   solved = problem.solve(marks_table + asks.map(ask => "ask: {ask}\n").join(""))
   page = Ruler.of_svg(svg(solved, sections.choose(solved, [])))
   expect page.page_corner().x == 297.0

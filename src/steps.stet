@@ -22,7 +22,8 @@ pub type Line =
   | equation(left: List<Term>, right: List<Term>)  // `left` is empty if it continues the line above
   | answer(name: Text, value: Text)
 
-pub data Step { heading: Text, ink: Ink = :plain, lines: List<Line> }
+// The equals signs in the first `lead_in` lines are lined up apart from the rest.
+pub data Step { heading: Text, ink: Ink = :plain, lines: List<Line>, lead_in: Size = 0 }
 
 pub fn equals(left: Str, right: Str) -> Line { :equation([:run(left)], [:run(right)]) }
 

@@ -1,6 +1,6 @@
 // Lays out the working and the table on the page.
 import ./drawing { Drawing, Font, Pen, Spot, rectangle }
-import ./steps { Ink, Step, Term }
+import ./steps { Ink, Line, Step, Term }
 import ./table_working { Column }
 
 const body = Font {}
@@ -30,17 +30,13 @@ fn set_step(step: Step, number: Int, width: F64) -> Drawing {
   block.write("step", Spot { x: 2.7, y: 3.8 }, "{number}", badge, :middle)
   block.write("heading", Spot { x: indent, y: 4.0 }, step.heading, strong)
 
-  // All of a step's equals signs line up.
-  var sign_x = 0.0
-  for line in step.lines {
-    if line is :equation(left, _) { sign_x = max(sign_x, width_of(left)) }
-    if line is :answer(name, _) { sign_x = max(sign_x, strong.width_of(name) + space) }
-  }
-
-  sign_x += indent + 2.0
-
+  (lead_in_x, rest_x) = (
+    sign_position(step.lines[..step.lead_in], strong),
+    sign_position(step.lines[step.lead_in..], strong),
+  )
   var top = 5.6
-  for line in step.lines {
+  for index, line in step.lines {
+    sign_x = if index < step.lead_in { lead_in_x } else { rest_x }
     match line {
       :prose(text) => for part in wrapped(text, body, width - indent) {
         block.write("prose", Spot { x: indent, y: top + 3.6 }, part, body)
@@ -70,6 +66,17 @@ fn set_step(step: Step, number: Int, width: F64) -> Drawing {
   }
 
   block
+}
+
+// Where these lines' equals signs line up. An answer's name is in the font `strong`.
+fn sign_position(lines: [Line], strong: Font) -> F64 {
+  var widest = 0.0
+  for line in lines {
+    if line is :equation(left, _) { widest = max(widest, width_of(left)) }
+    if line is :answer(name, _) { widest = max(widest, strong.width_of(name) + space) }
+  }
+
+  widest + (indent + 2.0)
 }
 
 fn width_of(terms: [Term]) -> F64 { terms.sum(term => term_width(term) + space) }
