@@ -42,3 +42,21 @@ printf '0-%s 3\n%s-%s0 ?\n' "$long" "$long" "$long" > hidden
 { cat hidden; echo "median: $long.1"; } > rounded
 expect_refusal rounded
 grep -q "A count of 3 would give a median of $long\$" err
+
+# Twelve questions of the 40,000 classes, most of them at the far end of the curve.
+for question in 'percentile 50' 'top 1/7%' 'above 399999.5' 'between 1/3 and 400009.5'; do
+  printf 'ask: %s\n' "$question" "$question" "$question"
+done >> many
+timeout 60 "$PROGRAM" many --only questions --out many.svg
+test "$(grep -c 'class="rising"' many.svg)" = 4
+test "$(grep -c '>P50 = 200004.5<' many.svg)" = 3
+
+# Questions of 3,000 digits are answered, and a value beyond them is refused.
+printf 'ask: top 0.%s%%\nask: between 1/%s and %s1/3\nask: above %s\n' \
+  "$long" "$long" "$long" "$long" >> long
+timeout 60 "$PROGRAM" long --only questions --out long.svg
+grep -qF ">Above $long<" long.svg
+grep -qF '>= 50<' long.svg
+echo "ask: below ${long}1" >> long
+expect_refusal long
+grep -q "from 0 to ${long}0\$" err
