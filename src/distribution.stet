@@ -21,6 +21,9 @@ pub data Class { lower: Fraction, upper: Fraction, count: Nat, before: Nat }
 // The running total at the end of this class, for claims.
 pub spec fn Class.after(self) -> Int { @before.value() + @count.value() }
 
+// The same for its width.
+pub spec fn Class.span(self) -> Rational { exactly(@upper).minus(exactly(@lower)) }
+
 pub fn Class.width(self) -> Fraction { @upper.minus(@lower) }
 
 pub fn Class.midpoint(self) -> Fraction { @lower.midway_to(@upper) }
@@ -81,6 +84,23 @@ pub fn Distribution.new(boundaries: Boundaries, counts: [Nat]) -> Distribution {
 
 pub fn Distribution.first(self) -> read Class { @classes[0] }
 pub fn Distribution.last(self) -> read Class { @classes[@classes.size - 1] }
+
+// Whether a value is on or between the first and last boundaries.
+pub spec fn Distribution.covers(self, value: Fraction) -> Bool {
+  @first().lower.is_at_most(value) and value.is_at_most(@last().upper)
+}
+
+// An earlier class ends no higher than a later one begins.
+pub proof fn Distribution.is_in_order(self, i: Int, j: Int) {
+  require 0 <= i <= j < @classes.size
+  claim @classes[i].upper.is_at_most(@classes[j].upper)
+  claim if i < j { @classes[i].upper.is_at_most(@classes[j].lower) }
+
+  if i < j {
+    @is_in_order(i, j - 1)
+    fraction.order_chains(@classes[i].upper, @classes[j].lower, @classes[j].upper)
+  }
+}
 
 spec fn Point.is_at(self, x: Fraction, height: Int) -> Bool { @x == x and @y.equals(height, 1) }
 

@@ -42,6 +42,12 @@ pub spec fn Fraction.is_at_most(self, other: Fraction) -> Bool {
   @top() * other.bottom() <= other.top() * @bottom()
 }
 
+pub proof fn order_chains(a: Fraction, b: Fraction, c: Fraction) {
+  require a.is_at_most(b), b.is_at_most(c)
+  claim a.is_at_most(c)
+  claim if c.is_at_most(a) { b.is_at_most(a) and c.is_at_most(b) }
+}
+
 pub fn whole(number: Int) -> Fraction {
   claim result.top() == number and result.bottom() == 1
 

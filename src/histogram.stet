@@ -16,13 +16,11 @@ pub data Histogram {
 
 // Whether the bar stands on the class, and height × width = count × `area_per_count`.
 spec fn shows(bar: Bar, class: Class, area_per_count: Fraction) -> Bool {
-  area = exactly(bar.height).times(span(class))
+  area = exactly(bar.height).times(class.span())
   bar.left == class.lower
     and bar.right == class.upper
     and area.equals(integer(class.count.value()).times(exactly(area_per_count)))
 }
-
-spec fn span(class: Class) -> Rational { exactly(class.upper).minus(exactly(class.lower)) }
 
 pub fn Histogram.new(data: Distribution) -> Histogram {
   claim result.bars.size == data.classes.size and result.area_per_count.top() > 0
@@ -30,11 +28,11 @@ pub fn Histogram.new(data: Distribution) -> Histogram {
 
   // If the widths differ, a bar's area is its count. Otherwise its height is.
   claim result.shows_density
-    == any class in data.classes { not span(class).equals(span(data.classes[0])) }
+    == any class in data.classes { not class.span().equals(data.classes[0].span()) }
   claim if result.shows_density {
     result.area_per_count.equals(1, 1)
   } else {
-    exactly(result.area_per_count).equals(span(data.classes[0]))
+    exactly(result.area_per_count).equals(data.classes[0].span())
   }
 
   first = data.first()
@@ -45,10 +43,10 @@ pub fn Histogram.new(data: Distribution) -> Histogram {
 }
 
 fn are_equally_wide(a: Class, b: Class) -> Bool {
-  claim result == span(a).equals(span(b))
+  claim result == a.span().equals(b.span())
 
   (a_width, b_width) = (a.width(), b.width())
-  proof fraction.equal_results(a_width, span(a), b_width, span(b))
+  proof fraction.equal_results(a_width, a.span(), b_width, b.span())
   a_width == b_width
 }
 
@@ -60,8 +58,8 @@ fn bar_for(class: Class, area_per_count: Fraction) -> Bar {
   height = area.over(width)
   proof {
     spec wanted = integer(class.count.value()).times(exactly(area_per_count))
-    rational.over_follows(height, area, wanted, width, span(class))
-    rational.division_undone(exactly(height), wanted, span(class))
+    rational.over_follows(height, area, wanted, width, class.span())
+    rational.division_undone(exactly(height), wanted, class.span())
   }
 
   Bar { left: class.lower, right: class.upper, height }

@@ -1,5 +1,5 @@
 // Takes a table from what the teacher entered to a finished distribution.
-import ./answers { Answer }
+import ./answers { Answer, is_answer_to }
 import ./boundaries { is_gap_of, is_repair_of }
 import ./distribution { Distribution }
 import ./entry { Entry }
@@ -29,6 +29,9 @@ pub type Problem {
   // At most one count was worked out, and only if a median was given.
   claim @entry.rows.count(row => row.count is none) == if @equation is none { 0 } else { 1 }
   claim if @equation is some(equation) { @entry.median == equation.median }
+  // Each question is answered from the finished table, in the order written.
+  claim @answers.size == @entry.asked.size
+    and every i, asked in @entry.asked { is_answer_to(@answers[i], asked.question, @data) }
 
 pub fn solve(text: Str) -> Problem {
   claim if succeeds {

@@ -17,6 +17,7 @@ pub fn read_off(data: Distribution, quartile: Quartile) -> Reading {
   claim data.classes.has(result.class)
   claim 4 * result.class.before.value() < quarters <= 4 * result.class.after()
   claim is_on_curve(Point { x: result.value, y: result.height }, result.class)
+  claim result == curve.read_across(data, result.height)
 
   height = fraction.ratio(data.total.to_integer().mul_int(quartile.quarters), Integer.from_int(4))
   reading = curve.read_across(data, height)

@@ -87,6 +87,11 @@ pub proof fn moves_outward(a: Rational, step: Rational) {
   claim a.minus(step).is_at_most(a) and a.is_at_most(a.plus(step))
 }
 
+pub proof fn toward_stays_between(from: Rational, to: Rational, share: Rational) {
+  require from.is_at_most(to), share.bottom > 0, 0 <= share.top <= share.bottom
+  claim from.is_at_most(from.toward(to, share)) and from.toward(to, share).is_at_most(to)
+}
+
 proof fn sums_agree(x: Rational, a: Rational, y: Rational, b: Rational) {
   require x.equals(a), y.equals(b)
   claim x.plus(y).equals(a.plus(b))
