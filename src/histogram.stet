@@ -15,7 +15,7 @@ pub data Histogram {
 }
 
 // Whether the bar stands on the class, and height × width = count × `area_per_count`.
-spec fn shows(bar: Bar, class: Class, area_per_count: Fraction) -> Bool {
+pub spec fn shows(bar: Bar, class: Class, area_per_count: Fraction) -> Bool {
   area = exactly(bar.height).times(class.span())
   bar.left == class.lower
     and bar.right == class.upper
