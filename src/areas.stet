@@ -145,7 +145,6 @@ proof fn area_follows_height(
     spec so_far = area_below(drawn.bars, count - 1, value)
     if count - 1 < index {
       data.is_in_order(count - 1, index)
-      fraction.order_chains(class.upper, data.classes[index].lower, value)
       adds_whole_bar(so_far, bar, class, drawn.area_per_count, value)
     } else if count - 1 == index {
       adds_part_of_bar(so_far, bar, class, drawn.area_per_count, value)
@@ -188,7 +187,6 @@ proof fn adds_part_of_bar(
   spec within = run.over(class.span()).times(integer(class.count.value()))
   fraction.equality_is_by_value(value, class.upper)
   part_scales(exactly(bar.height), class.span(), run, class.count.value(), exactly(unit))
-  prove area_of(bar, value).equals(within.times(exactly(unit)))
   sum_scales(so_far, integer(class.before.value()), area_of(bar, value), within, exactly(unit))
 }
 

@@ -100,11 +100,7 @@ pub fn read_up(data: Distribution, value: Fraction) -> Reading? {
   index = try data.classes.find_where(class => not class.upper.is_below(value))
   class = data.classes[index]
   reading = Reading { height: height_in(class, value), class, value }
-  proof {
-    if index > 0 { prove data.classes[index - 1].upper.is_below(value) }
-    is_within(reading, data)
-  }
-
+  proof is_within(reading, data)
   reading
 }
 
@@ -199,9 +195,5 @@ proof fn goes_back(class: Class, height: Fraction, value: Fraction, share: Ratio
   }
 
   spec (lower, upper) = (exactly(class.lower), exactly(class.upper))
-  if 0 <= share.top <= share.bottom {
-    rational.toward_stays_between(lower, upper, share)
-    rational.order_follows(exactly(value), lower.toward(upper, share), lower)
-    rational.order_follows(exactly(value), lower.toward(upper, share), upper)
-  }
+  if 0 <= share.top <= share.bottom { rational.toward_stays_between(lower, upper, share) }
 }

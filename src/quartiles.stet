@@ -20,16 +20,5 @@ pub fn read_off(data: Distribution, quartile: Quartile) -> Reading {
   claim result == curve.read_across(data, result.height)
 
   height = fraction.ratio(data.total.to_integer().mul_int(quartile.quarters), Integer.from_int(4))
-  reading = curve.read_across(data, height)
-  proof {
-    compares_as_quarters(height, quarters, reading.class.after())
-    compares_as_quarters(height, quarters, reading.class.before.value())
-  }
-
-  reading
-}
-
-proof fn compares_as_quarters(height: Fraction, quarters: Int, count: Int) {
-  require height.equals(quarters, 4)
-  claim (count * height.bottom() < height.top()) == (4 * count < quarters)
+  curve.read_across(data, height)
 }
