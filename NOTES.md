@@ -39,6 +39,7 @@ None.
   - it has a value outside the first and last boundaries, when the message gives both;
   - it's a `between` whose first value isn't below its second;
   - it's the thirteenth.
+- A bad question is reported before any trouble with the median or a missing count, so that rule 8 holds.
 - With no `ask:` line there's no `questions` section, and `--only questions` is refused, even beside another `--only`, saying how to ask.
 - The questions' working has one step for the method, then one for each question. A value on a boundary just takes its running total. A percentage that's a fraction is bracketed, as in "the top (100/3)%".
 - The questions are drawn on the rising curve alone, on the same scale as in `curves`, three to a graph. Each has its own colour there, and its step is beside that graph in the same colour. A question that's asked twice is answered and labelled twice. Where constructions coincide, the later ones leave out dashes, so that each colour shows.

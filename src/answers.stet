@@ -2,11 +2,9 @@
 import ./curve { Reading, is_read_from }
 import ./distribution { Distribution }
 import ./fraction { Fraction, whole }
-import ./numerals { exact }
 import ./quartiles { Quartile }
-import ./questions { Asked, Question }
+import ./questions { Question }
 import ./rational { Rational, exactly, integer }
-import ./refusal { at_line }
 
 // Where the curve first reaches `percent` of the total.
 pub data Percentile { percent: Fraction, reading: Reading }
@@ -53,25 +51,20 @@ pub spec fn is_answer_to(found: Answer, question: Question, data: Distribution) 
   }
 }
 
-pub fn answer(data: Distribution, asked: Asked) -> Answer {
-  claim if succeeds { is_answer_to(result, asked.question, data) }
-  claim succeeds == match asked.question {
-    :percentile(_) | :top(_) => true
-    :below(value) | :above(value) => data.covers(value)
-    :between(low, high) => data.covers(low) and data.covers(high)
-  }
+// The question's values have to be within the boundaries, which `questions.check_range` sees to.
+pub fn answer(data: Distribution, question: Question) -> Answer {
+  claim is_answer_to(result, question, data)
 
-  match asked.question {
+  match question {
     :percentile(percent) => :percentile(percentile(data, percent))
     :top(share) => :top(share, percentile(data, whole(100).minus(share)))
-    :below(value) => :below(read_at(data, value, asked.line_number))
+    :below(value) => :below(read_at(data, value))
     :above(value) => {
-      from = read_at(data, value, asked.line_number)
+      from = read_at(data, value)
       :above(from, fraction.from_count(data.total).minus(from.height))
     }
     :between(from, to) => {
-      low = read_at(data, from, asked.line_number)
-      high = read_at(data, to, asked.line_number)
+      (low, high) = (read_at(data, from), read_at(data, to))
       :between(low, high, high.height.minus(low.height))
     }
   }
@@ -93,12 +86,8 @@ fn percentile(data: Distribution, percent: Fraction) -> Percentile {
   Percentile { percent, reading: curve.read_across(data, height) }
 }
 
-fn read_at(data: Distribution, value: Fraction, line_number: Int) -> Reading {
-  curve.read_up(data, value) else fail at_line(
-    line_number,
-    "{exact(value)} is outside the boundaries, which run from {exact(data.first().lower)} to "
-      + exact(data.last().upper),
-  )
+fn read_at(data: Distribution, value: Fraction) -> Reading {
+  curve.read_up(data, value) else panic("a value is within the boundaries")
 }
 
 // What percentage of the total a count is.

@@ -1,8 +1,10 @@
 import ./histogram { Histogram }
 import ./lessons { Lesson }
+import ./numerals { exact }
 import ./problem
 import ./quartiles { Quartile }
 import ./quizzes { Place, Quiz, Thirds }
+import ./refusal { Refusal }
 
 fn only_answer(text: Str) -> Answer {
   [found] = problem.solve(text).answers else panic("there's one question")
@@ -72,4 +74,11 @@ test "a value has to be within the repaired boundaries" {
   )
   expect refusal(question)
     == "line 2: {value} is outside the boundaries, which run from 9.5 to 29.5"
+}
+
+test "no median is suggested for a table that a question would still refuse" {
+  rounded = "median: 22.42\n10-19 3\n20-24 6\n25-39 ?\n"
+  expect problem.solve("{rounded}ask: below 50") fails Refusal {
+    message: "line 5: 50 is outside the boundaries, which run from 9.5 to 39.5",
+  }
 }

@@ -8,6 +8,7 @@ import ./missing { Equation }
 import ./near_miss
 import ./numerals { exact }
 import ./quartiles
+import ./questions
 import ./refusal { Refusal, at_line }
 
 pub type Problem {
@@ -45,6 +46,14 @@ pub fn solve(text: Str) -> Problem {
 
   entered = entry.parse(text)
   repaired = boundaries.repair(entered.rows, entered.gap)
+
+  // This comes before the missing count, so that a median is never suggested for a table that would
+  // then be refused for its questions.
+  edges = repaired.values
+  for asked in entered.asked {
+    questions.check_range(asked, edges[0], edges[edges.size - 1])
+  }
+
   (equation, data): (Equation?, Distribution) = match entered.rows.filter(
     row => row.count is none
   ) {
@@ -68,7 +77,7 @@ pub fn solve(text: Str) -> Problem {
     [_, second, ..] => fail at_line(second.line_number, "only one count can be missing")
   }
 
-  answered = entered.asked.map(asked => answers.answer(data, asked))
+  answered = entered.asked.map(asked => answers.answer(data, asked.question))
   Problem { entry: entered, gap: repaired.gap, equation, data, answers: answered }
 }
 

@@ -52,3 +52,29 @@ fn parse_percent(line_number: Int, text: Str) -> Percent {
   Percent.of(parse_number(line_number, text))
     else fail at_line(line_number, "a percentile or a top share has to be above 0 and below 100")
 }
+
+// Refuses a question that has a value outside the first and last boundaries.
+pub fn check_range(asked: Asked, first: Fraction, last: Fraction) {
+  claim succeeds == match asked.question {
+    :percentile(_) | :top(_) => true
+    :below(value) | :above(value) => is_within(value, first, last)
+    :between(low, high) => is_within(low, first, last) and is_within(high, first, last)
+  }
+
+  values: List<Fraction> = match asked.question {
+    :percentile(_) | :top(_) => []
+    :below(value) | :above(value) => [value]
+    :between(low, high) => [low, high]
+  }
+
+  if values.first_where(value => value.is_below(first) or last.is_below(value)) is some(outside) {
+    fail at_line(
+      asked.line_number,
+      "{exact(outside)} is outside the boundaries, which run from {exact(first)} to {exact(last)}",
+    )
+  }
+}
+
+spec fn is_within(value: Fraction, first: Fraction, last: Fraction) -> Bool {
+  first.is_at_most(value) and value.is_at_most(last)
+}
