@@ -58,15 +58,19 @@ They're answered in the order written, from the finished table, in a last sectio
 - Every tallest bar is in exactly one mode's peak, unless there are several bars and all of them tie, when there's no mode. No other bar is. Each mode is exactly on both of its construction lines, which go to the tops of the peak's real neighbours.
 - The polygon goes through the middle of each bar's top, and both of its ends are at 0. How far out they are is only tested.
 - The rising and falling curves have the counts below and above each boundary. The lower quartile, the median and the upper quartile are exactly where the rising curve first reaches N/4, N/2 and 3N/4.
+- Each question has one answer, in the order written. A percentile is exactly where the rising curve first reaches p% of N, and `top p%` is percentile 100 − p. `below` is the curve's height at your value, `above` is N less that, and `between` is the difference of two heights.
+- The count below percentile p is exactly p% of N, and percentiles 25, 50 and 75 are the quartiles.
+- The count between two values is the same share of N as the histogram's area between them is of its whole area.
 - On every scale, a centimetre stands for 1, 2 or 5 times a power of ten. A scale covers the range that it's asked for, in the space that it's given. That each graph asks for the right range and space is only tested.
 
 **Checked on every run:** a missing count is a whole number, 0 or more, and the finished table has any median that you gave, so a count is never rounded to fit. Before a refusal suggests a median, the table is solved again from it, and has to give the count that's named.
 
 **Only tested:**
 - Reading the table and sorting its rows, that a valid table is accepted, telling a gap from a class that was left out, and that a missing count is found whenever there's just one answer.
+- Reading the questions, and which of them are refused.
 - What a refusal says: which classes it names, the `gap` line that it offers, and that it suggests the nearest count, with a median that you can enter as it's written.
 - That `--out` doesn't overwrite the table.
-- The written working, and its rounded estimates. The tests work out every printed equation as a pupil would, check every cell of the finished table, and read both back from the sheet.
-- All of the drawing. The tests measure the SVG against the numbers on its axes, and find each bar, curve and construction within 0.002 mm of where it belongs. They also measure the squares against real centimetres and the printed scale, and check that the constructions are dashed and have their working beside them, and that no label covers a line or a point. They don't render it, so lettering that overlaps in your font could go unnoticed.
+- The written working, with its percentages and rounded estimates. The tests work out every printed equation as a pupil would, check every cell of the finished table, and read both back from the sheet.
+- All of the drawing. The tests measure the SVG against the numbers on its axes, and find each bar, curve and construction within 0.002 mm of where it belongs. They also measure the squares against real centimetres and the printed scale, and check that the constructions are dashed and have their working beside them, and that no label covers a line or a point. On the questions' graphs they check too that each construction stays on the grid and leads to its own two numbers, and that no label covers another. They don't render it, so lettering that overlaps in your font could go unnoticed.
 
-The generated tables for those tests have whole-number, decimal and fractional limits, narrow and wide classes, gaps that are given or guessed, ties and missing counts.
+The generated tables for those tests have whole-number, decimal and fractional limits, narrow and wide classes, gaps that are given or guessed, ties, missing counts, and questions that coincide or are on a boundary.
