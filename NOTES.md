@@ -1,11 +1,12 @@
 # Notes
 
 ## Open questions about the spec
-None.
+- `places` is meant to round the messages too, but a rounded median would be refused if I entered it, against rule 8. So a suggested median keeps its exact value, as in "A count of 5 would give a median of 85/3 ≈ 28.3". Is that what's wanted?
+- Should "these counts have a median of ≈ 28.3, not 30" keep its exact value too? It names no count, so rule 8 isn't taken to cover it, and it's rounded. To see the exact median there, leave out `places`.
 
 ## Rules that must always hold
 1. The arithmetic is exact. A rounded number is only ever shown after "≈".
-2. Each dashed construction lands on the value that's printed beside it.
+2. Each dashed construction lands on the value that's printed beside it. If that's rounded, it lands on the exact one.
 3. A bar's area follows its count, whatever the widths of the classes.
 4. A missing count is accepted only if it's a whole number, 0 or more, and the finished table really has the median that I gave. It's never rounded into an accepted table.
 5. After the repair, each class ends where the next begins, and no count has changed.
@@ -14,7 +15,9 @@ None.
 8. If I enter the median that a refusal suggests, the table is accepted, with the count that it named.
 9. The two directions agree: the count below percentile p is exactly p% of N, and percentiles 25, 50 and 75 are the quartiles.
 10. The count between two values is the same share of N as the histogram's area between them is of its whole area.
-11. Each question's construction lands on the numbers printed for it, and stays on the grid.
+11. Each question's construction lands on the numbers printed for it, as they were before any rounding, and stays on the grid.
+12. A result is rounded once, from its exact value. Nothing is worked out or drawn from a rounded number.
+13. A result has the same digits on its graph as in the working.
 
 ## Other rules
 - Classes that overlap are refused, as are a class with no width, an open class such as "60+", and a table whose counts are all 0.
@@ -26,12 +29,16 @@ None.
 - The limits of a table of one class move by half of the `gap`, and its working begins with just `gap = 1`, or whatever I gave. Without a `gap`, its limits are taken as its boundaries.
 - If a median is given and no count is missing, it has to be exactly the table's median.
 - A missing count is refused if the median doesn't settle it, which happens when the median is the midpoint of that count's class.
-- If a missing count doesn't work out whole, the refusal names the nearest whole number, and the median that it would give, written like any other result. A half goes up, so 12.5 gives 13, and −0.5 gives 0. Nothing is suggested if that number is negative, or if entering that median wouldn't find it.
+- If a missing count doesn't work out whole, the refusal names the nearest whole number, and the exact median that it would give. After that comes its estimate, or with `places` its rounded value, if it has one. A half goes up, so 12.5 gives 13, and −0.5 gives 0. Nothing is suggested if that number is negative, or if entering that median wouldn't find it.
 - A level curve is read at its first point, and the working says so. So 0-10 4, 10-20 ?, 20-30 4 with a median of 20 is refused, and so is 0-10 4, 10-20 0, 20-30 ? with a median of 15.
 - Each bar that ties for tallest gives a mode, and neighbours that tie count as one wide bar. If there are several bars and all of them tie, there's no mode.
 - The quartiles are read at N/4 and 3N/4, and not at (N + 1)/4, from curves whose points are joined by straight lines.
 - Beyond the first and last bars, the mode's construction and the polygon suppose an empty class. The polygon's is as wide as its neighbour, even if that takes it below 0.
-- A value is written as a decimal if that ends, and otherwise as a fraction. A result that's a fraction also gets an estimate, to two places, or more if a class is narrower than 1. The estimate of a question's count or percentage always has two.
+- A value is written as a decimal if that ends, and otherwise as a fraction. Without `places`, a result that's a fraction also gets an estimate, to two places, or more if a class is narrower than 1. The estimate of a question's count or percentage always has two.
+- `places` is written in digits alone, as a count is, so `1.0` and `+1` are refused.
+- `places` leaves alone the numbers that I gave, such as a question's values, or my median where it's quoted or used to find a count. It also leaves what a missing count works out to.
+- A result that falls on a boundary is rounded like any other. A count beside a graph, or a median in a message, has its "≈" too.
+- If the median that I gave is wrong, but rounds to the same digits as the table's rounded one, the refusal says "≈ 28.3, not exactly 28.3".
 - Each graph has its own scale, the largest that fits in 16 cm by 13 cm. The axis across is numbered from the first boundary, as in 9.5, 14.5, if that puts more of the other boundaries on ruled lines, even where it then takes a smaller scale to fit.
 - A question refuses the table, with its line, even if `--only` leaves its section out, if:
   - it can't be read, as with `top 25` or `percentile 90%`, when the message lists the five forms;
