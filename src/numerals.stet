@@ -61,6 +61,45 @@ pub fn estimate(value: Fraction, detail: Fraction) -> Text {
   with_point(value.times(power_of_ten(places)).rounded(:half_up), places)
 }
 
+// How many decimal places the teacher wants in a result.
+pub type Places = Int where 0 <= it <= 6
+
+// A result as it's written. If it's rounded, `text` has none of the exact value.
+pub data Numeral { text: Text, is_rounded: Bool = false }
+
+// What follows the result's name, as in "= 47" or "≈ 58.1".
+pub fn Numeral.with_sign(self) -> Text { "{if @is_rounded { "≈" } else { "=" }} {@text}" }
+
+// The result where it has no name, as in "47" or "≈ 58.1".
+pub fn Numeral.alone(self) -> Text {
+  if @is_rounded { @with_sign() } else { @text }
+}
+
+// Writes a result exactly, unless that takes more than `places`.
+pub fn to_places(value: Fraction, places: Places?) -> Numeral {
+  if places is some(count) and rounded_digits(value, count) is some(digits) {
+    return Numeral { text: with_point(digits, count), is_rounded: true }
+  }
+
+  Numeral { text: exact(value) }
+}
+
+// The same, but without `places` a fraction has its estimate.
+pub fn result_of(value: Fraction, places: Places?, detail: Fraction) -> Numeral {
+  if places is none {
+    Numeral { text: with_estimate(value, detail) }
+  } else {
+    to_places(value, places)
+  }
+}
+
+// Returns the digits of the rounded value without their point, or none if it needs no rounding.
+fn rounded_digits(value: Fraction, places: Places) -> Integer? {
+  shifted = value.times(power_of_ten(places))
+  digits = shifted.rounded(:half_up)
+  if fraction.from_integer(digits) == shifted { none } else { digits }
+}
+
 fn signed(number: Integer) -> Text { "{sign(number)}{number.magnitude}" }
 
 fn sign(number: Integer) -> Str {
@@ -69,6 +108,8 @@ fn sign(number: Integer) -> Str {
 
 // Writes the digits with the last `places` of them after a decimal point.
 fn with_point(number: Integer, places: Size) -> Text {
+  if places == 0 { return signed(number) }
+
   digits = number.magnitude.decimal().pad_start(places + 1, '0')
   point = digits.size - places
   "{sign(number)}{digits[..point]}.{digits[point..]}"

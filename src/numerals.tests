@@ -1,3 +1,5 @@
+import ./pupil { round_by_hand }
+
 fn of(top: Int, bottom: Int) -> Fraction { whole(top).over(whole(bottom)) }
 
 expect parse("12") == whole(12)
@@ -25,4 +27,44 @@ test "an estimate is within half a hundredth of the detail" (top: i32, bottom: u
   shown = parse(estimate(value, detail)) else panic("an estimate is a number")
   allowed = detail.over(whole(200))
   expect not allowed.is_below(shown.minus(value)) and not allowed.is_below(value.minus(shown))
+}
+
+fn written(value: Str, places: Places?) -> Text {
+  result_of(parse(value) else panic("not a number"), places, of(1, 1000)).with_sign()
+}
+
+expect written("47", each(0, 1, 6)) == "= 47"
+expect written("34.05", each(2, 6)) == "= 34.05"
+expect written("34.05", 1) == "≈ 34.1"
+expect written("1279/22", 1) == "≈ 58.1"
+expect written("1/3", 6) == "≈ 0.333333"
+expect written("1/3", none) == "= 1/3 ≈ 0.33333"
+
+// A half goes away from zero, and a rounded zero has no sign.
+expect written("-4.25", 1) == "≈ −4.3"
+expect written("2.5", 0) == "≈ 3"
+expect written("-0.5", 0) == "≈ −1"
+expect written("-0.04", 1) == "≈ 0.0"
+expect written("-0.4", 0) == "≈ 0"
+
+// Zeros at the end are kept, and a value isn't rounded in stages.
+expect written("9.96", 1) == "≈ 10.0"
+expect written("99.5", 0) == "≈ 100"
+expect written("0.449", 1) == "≈ 0.4"
+
+expect to_places(of(98, 3), 1).alone() == "≈ 32.7"
+expect to_places(of(98, 3), none).alone() == "98/3"
+
+test "a result is rounded as it is by hand" (top: i32, bottom: u16, places: Places) {
+  value = of(top, Int(bottom) + 1)
+  expect to_places(value, places).with_sign() == round_by_hand(value, places)
+}
+
+// A generated value is seldom a half, but many of these are.
+test "the same, for every small decimal" {
+  places = each(0..=6)
+  for top in -1100..=1100 {
+    value = of(top, 10.pow(places + 2))
+    expect to_places(value, places).with_sign() == round_by_hand(value, places)
+  }
 }

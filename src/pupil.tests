@@ -96,6 +96,29 @@ pub fn holds(equation: Str, names: Names = Map()) -> Bool {
   not whole(1).is_below(error.times(error).times(whole(4)))
 }
 
+// Rounds as at school: divides to one more place than is wanted, and goes up if that digit is 5 or
+// more. Returns "= 47" or "≈ 58.1".
+pub fn round_by_hand(value: Fraction, wanted: Int) -> Text {
+  top = value.numerator.abs().to_int() else panic("a test's numbers are small")
+  bottom = value.denominator.to_int() else panic("a test's numbers are small")
+  var units = top / bottom, left = top % bottom, decimals = 0, done = 0
+  while done < wanted and left > 0 {
+    decimals = 10 * decimals + 10 * left / bottom
+    left = 10 * left % bottom
+    done += 1
+  }
+
+  if 10 * left / bottom >= 5 { decimals += 1 }
+  if decimals == 10.pow(done) {
+    units += 1
+    decimals = 0
+  }
+
+  sign = if value.is_negative() and units + decimals > 0 { "−" } else { "" }
+  tail = if done == 0 { "" } else { ".{decimals.zero_pad(done)}" }
+  "{if left == 0 { "=" } else { "≈" }} {sign}{units}{tail}"
+}
+
 // A step's lines as they're printed, without its heading.
 pub fn lines_of(step: Step) -> List<Text> {
   step.plain_text(1).lines()[1..].map(line => "{line.trim()}")
