@@ -2,7 +2,7 @@
 import big { Nat }
 import unicode
 import ./fraction { Fraction }
-import ./numerals
+import ./numerals { Places }
 import ./questions { Asked, max_questions }
 import ./refusal { Refusal, at_line }
 
@@ -17,6 +17,7 @@ pub data Entry {
   variable: Text? = none,  // what was measured, such as "Height (cm)"
   median: Fraction? = none,
   gap: Gap? = none,
+  places: Places? = none,
   rows: List<Row> = [],  // lowest class first, in whatever order they were written
   asked: List<Asked> = [],
 }
@@ -57,6 +58,12 @@ fn Entry.set(edit self, line_number: Int, name: Str, value: Str) {
         else fail at_line(line_number, "the gap has to be a number, 0 or more, such as 1 or 0.1")
       replace(edit @gap, gap) is not none
     }
+    "places" => {
+      places = parse_places(value)
+        else fail at_line(line_number, "the number of places has to be a whole number from 0 to 6")
+      if replace(edit @places, places) is none { return }
+      fail at_line(line_number, "the number of places is given twice")
+    }
     "ask" => {
       if @asked.size == max_questions {
         fail at_line(line_number, "a table can have at most {max_questions} questions")
@@ -67,7 +74,7 @@ fn Entry.set(edit self, line_number: Int, name: Str, value: Str) {
     }
     else => fail at_line(
       line_number,
-      "the settings are title, variable, median and gap, and a question begins with ask:",
+      "the settings are title, variable, median, gap and places, and a question begins with ask:",
     )
   }
 
@@ -75,6 +82,8 @@ fn Entry.set(edit self, line_number: Int, name: Str, value: Str) {
 }
 
 fn parse_gap(text: Str) -> Gap? { Gap.of(try numerals.parse(text)) }
+
+fn parse_places(text: Str) -> Places? { Places.of(try text.parse_digits(10)) }
 
 fn parse_row(line_number: Int, line: Str) -> Row {
   unreadable = at_line(line_number, "expected a class and its count, such as 10-19 7")

@@ -38,12 +38,27 @@ expect described("median: 1\nmedian: 1") == "line 2: the median is given twice"
 expect described("median: ?") == "line 1: the median has to be a number, such as 32.5 or 98/3"
 
 expect described("mean: 4")
-  == "line 1: the settings are title, variable, median and gap, and a question begins with ask:"
+  == "line 1: the settings are title, variable, median, gap and places, and a question begins with ask:"
 
 expect described("gap: 1\n0-9 1\ngap: {each(1, 2)}") == "line 3: the gap is given twice"
 
 expect described("0-9 1\ngap: {each("-1", "−0.5", "-1/3", "", "?", "ten", "1/0", "1 cm")}")
   == "line 2: the gap has to be a number, 0 or more, such as 1 or 0.1"
+
+test "places is a whole number from 0 to 6, and can be left out" {
+  places = each(0..=6)
+  expect parse("0-9 1\n{each("places: ", "Places : ", "PLACES:")}{places}").places == places
+  expect parse("0-9 1").places is none
+}
+
+test "any other number of places is refused" {
+  value = each("7", "-1", "-0", "+1", "1.5", "1.0", "2/2", "", "one", "1 dp", "1 2", "9".repeat(30))
+  expect described("0-9 1\nplaces: {value}")
+    == "line 2: the number of places has to be a whole number from 0 to 6"
+}
+
+expect described("places: 0\n0-9 1\nplaces: {each(0, 2)}")
+  == "line 3: the number of places is given twice"
 
 expect described(each("10-19", "60+ 4", "10- 4", "10 19 4", "0-9 1,200", "Marks, Pupils", ", 4"))
   == "line 1: expected a class and its count, such as 10-19 7"

@@ -324,6 +324,21 @@ test "a question changes nothing in the other sections" with scenarios {
   })
 }
 
+test "too many places, or a second places line, refuses the table" with scenarios {
+  with_tool(() => {
+    expect run_command("--text", input: "0-10 4\n10-20 6\nplaces: 7\n") == CommandResult {
+      exit_code: 1,
+      stderr: "ogive: line 3: the number of places has to be a whole number from 0 to 6\n",
+    }
+
+    expect run_command("--text", input: "places: 1\n0-10 4\n10-20 6\nplaces: 1\n")
+      == CommandResult {
+        exit_code: 1,
+        stderr: "ogive: line 4: the number of places is given twice\n",
+      }
+  })
+}
+
 test "a table that's refused leaves the output file alone" with scenarios {
   with_tool(() => {
     expect run_command("-o old", input: "0-10 1\n5-15 1")
