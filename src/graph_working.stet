@@ -3,7 +3,7 @@ import ./curve { Reading }
 import ./distribution { Distribution, Point }
 import ./fraction { Fraction }
 import ./histogram { Histogram, Mode }
-import ./numerals { exact, range, with_estimate }
+import ./numerals { Numeral, Places, exact, range, with_estimate }
 import ./quartiles { Quartile }
 import ./steps { Ink, Line, Step, equals, operand }
 
@@ -24,15 +24,15 @@ pub fn notation(quartile: Quartile) -> Notation {
 }
 
 // Writes a result the same way in the working and on the graph.
-pub fn value_text(data: Distribution, value: Fraction) -> Text {
-  with_estimate(value, data.narrowest_width)
+pub fn value_text(data: Distribution, value: Fraction, places: Places?) -> Numeral {
+  numerals.result_of(value, places, data.narrowest_width)
 }
 
-pub fn histogram_steps(data: Distribution) -> List<Step> {
+pub fn histogram_steps(data: Distribution, places: Places? = none) -> List<Step> {
   bars = Histogram(data)
   modes = bars.modes()
   var all: List<Step> = [heights_step(data, bars)]
-  for index, mode in modes { all.push(mode_step(data, mode, index, modes.size)) }
+  for index, mode in modes { all.push(mode_step(data, mode, index, modes.size, places)) }
   if modes.is_empty() {
     all.push(Step {
       heading: "Look for the mode",
@@ -67,7 +67,7 @@ fn heights_step(data: Distribution, bars: Histogram) -> Step {
   Step { heading, lines }
 }
 
-fn mode_step(data: Distribution, mode: Mode, index: Int, count: Int) -> Step {
+fn mode_step(data: Distribution, mode: Mode, index: Int, count: Int, places: Places?) -> Step {
   peak = mode.peak
   subject = if mode.end - mode.start > 1 {
     "Bars of the same height make one tallest bar,"
@@ -99,7 +99,7 @@ fn mode_step(data: Distribution, mode: Mode, index: Int, count: Int) -> Step {
           :run("× {operand(peak.width())}"),
         ],
       ),
-      :answer("Mode", value_text(data, mode.crossing.x)),
+      :answer("Mode", value_text(data, mode.crossing.x, places)),
     ],
   }
 }
@@ -128,10 +128,12 @@ fn plotting(formula: Str, point: Point) -> Line {
   equals(formula, "{exact(point.x)}, so plot ({exact(point.x)}, {exact(point.y)})")
 }
 
-pub fn curve_steps(data: Distribution) -> List<Step> {
+pub fn curve_steps(data: Distribution, places: Places? = none) -> List<Step> {
   readings = Quartile.all.map(quartile => quartiles.read_off(data, quartile))
   var all: List<Step> = [method_step()]
-  for i, reading in readings { all.push(reading_step(data, Quartile.all[i], reading)) }
+  for i, reading in readings {
+    all.push(reading_step(data, Quartile.all[i], reading, places))
+  }
 
   low = readings[0].value
   high = readings[2].value
@@ -139,7 +141,7 @@ pub fn curve_steps(data: Distribution) -> List<Step> {
     heading: "Find the interquartile range",
     lines: [
       equals("Q₃ − Q₁", "{operand(high)} − {operand(low)}"),
-      :answer("IQR", value_text(data, high.minus(low))),
+      :answer("IQR", value_text(data, high.minus(low), places)),
     ],
   })
 
@@ -163,7 +165,7 @@ fn method_step() -> Step {
   }
 }
 
-fn reading_step(data: Distribution, quartile: Quartile, reading: Reading) -> Step {
+fn reading_step(data: Distribution, quartile: Quartile, reading: Reading, places: Places?) -> Step {
   written = notation(quartile)
   class = reading.class
   height = exact(reading.height)
@@ -173,12 +175,17 @@ fn reading_step(data: Distribution, quartile: Quartile, reading: Reading) -> Ste
       "h = {written.height} = {height} is reached in {range(class.lower, class.upper)}.{crossing}"
     ),
   ]
-  lines = opening + value_lines(data, reading, written.symbol)
+  lines = opening + value_lines(data, reading, written.symbol, places)
   Step { heading: "Construct the {written.name}", ink: written.ink, lines }
 }
 
 // Works out the value at which the curve reaches a height, and calls it `symbol`.
-pub fn value_lines(data: Distribution, reading: Reading, symbol: Str) -> List<Line> {
+pub fn value_lines(
+  data: Distribution,
+  reading: Reading,
+  symbol: Str,
+  places: Places?,
+) -> List<Line> {
   class = reading.class
   var lines: List<Line> = [
     :equation(
@@ -189,7 +196,7 @@ pub fn value_lines(data: Distribution, reading: Reading, symbol: Str) -> List<Li
         :run("× {operand(class.width())}"),
       ],
     ),
-    :answer(symbol, value_text(data, reading.value)),
+    :answer(symbol, value_text(data, reading.value, places)),
   ]
   if reading.level_until(data) is some(end) {
     lines.push(:prose("The curve stays level as far as {exact(end)}. Its first point is taken."))

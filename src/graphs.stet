@@ -6,7 +6,7 @@ import ./drawing { Drawing, Font, Pen, Spot, rectangle }
 import ./fraction { Fraction, whole }
 import ./graph_working { notation, value_text }
 import ./histogram { Bar, Histogram }
-import ./numerals { exact }
+import ./numerals { Places, exact }
 import ./paper { Axis, Construction, Paper, dashed }
 import ./quartiles { Quartile }
 import ./question_working { count_text, inks, symbol }
@@ -42,7 +42,7 @@ fn draw_bar(edit sheet: Paper, bar: Bar, opacity: F64) {
   sheet.drawing.line(corners, Pen { role: "outline", color: blue, width: opacity })
 }
 
-pub fn histogram_of(data: Distribution, variable: Str) -> Drawing {
+pub fn histogram_of(data: Distribution, variable: Str, places: Places? = none) -> Drawing {
   bars = Histogram(data)
   var sheet =
     Paper(across_axis(data, variable, data.first().lower, data.last().upper), height_axis(bars))
@@ -53,7 +53,8 @@ pub fn histogram_of(data: Distribution, variable: Str) -> Drawing {
     pen = dashed("diagonal", :mode)
     sheet.join([Point { x: left, y: mode.before }, Point { x: right, y: height }], pen)
     sheet.join([Point { x: left, y: height }, Point { x: right, y: mode.after }], pen)
-    sheet.drop_from(mode.crossing, "Mode = {value_text(data, mode.crossing.x)}", :mode)
+    tag = "Mode {value_text(data, mode.crossing.x, places).with_sign()}"
+    sheet.drop_from(mode.crossing, tag, :mode)
   }
 
   sheet.finish()
@@ -83,7 +84,7 @@ fn curve_axes(data: Distribution, variable: Str) -> (Axis, Axis) {
   )
 }
 
-pub fn curves_of(data: Distribution, variable: Str) -> Drawing {
+pub fn curves_of(data: Distribution, variable: Str, places: Places? = none) -> Drawing {
   (across, up) = curve_axes(data, variable)
   var sheet = Paper(across, up)
   plot(edit sheet, "falling", data.falling_curve(), orange)
@@ -94,7 +95,7 @@ pub fn curves_of(data: Distribution, variable: Str) -> Drawing {
     written = notation(Quartile.all[i])
     start = Point { x: across.scale.value_at(0), y: reading.height }
     sheet.join([start, reading.point()], dashed("level", written.ink))
-    tag = "{written.symbol} = {value_text(data, reading.value)}"
+    tag = "{written.symbol} {value_text(data, reading.value, places).with_sign()}"
     sheet.drop_from(reading.point(), tag, written.ink)
   }
 
@@ -122,12 +123,17 @@ fn label_height(edit sheet: Paper, quartile: Quartile, reading: Reading) {
 }
 
 // Returns as many graphs of the rising curve as it takes to give each answer its own ink.
-pub fn questions_of(data: Distribution, all: [Answer], variable: Str) -> List<Drawing> {
+pub fn questions_of(
+  data: Distribution,
+  all: [Answer],
+  variable: Str,
+  places: Places? = none,
+) -> List<Drawing> {
   (across, up) = curve_axes(data, variable)
   all.chunks(inks.size).map(group => {
     var constructions = List<Construction>()
     for i, answer in group {
-      constructions.append(constructions_for(data, answer, inks[i]))
+      constructions.append(constructions_for(data, answer, inks[i], places))
     }
 
     var sheet = Paper(across, up, paper.margin_for(constructions))
@@ -138,13 +144,18 @@ pub fn questions_of(data: Distribution, all: [Answer], variable: Str) -> List<Dr
   })
 }
 
-fn constructions_for(data: Distribution, answer: Answer, ink: Ink) -> List<Construction> {
+fn constructions_for(
+  data: Distribution,
+  answer: Answer,
+  ink: Ink,
+  places: Places?,
+) -> List<Construction> {
   match answer {
     :percentile(found) | :top(_, found) => [
       Construction {
         corner: found.reading.point(),
         direction: :across_and_down,
-        value: "{symbol(found)} = {value_text(data, found.reading.value)}",
+        value: "{symbol(found)} {value_text(data, found.reading.value, places).with_sign()}",
         height: exact(found.reading.height),
         ink,
       },
@@ -159,7 +170,7 @@ fn upward(reading: Reading, ink: Ink) -> Construction {
     corner: reading.point(),
     direction: :up_and_across,
     value: exact(reading.value),
-    height: count_text(reading.height),
+    height: count_text(reading.height).alone(),
     ink,
   }
 }

@@ -4,7 +4,7 @@ import ./curve { Reading }
 import ./distribution { Distribution }
 import ./fraction { Fraction, whole }
 import ./graph_working
-import ./numerals { exact, range, with_estimate }
+import ./numerals { Numeral, Places, exact, range, with_estimate }
 import ./steps { Ink, Line, Step, equals, operand }
 
 // A graph holds one question for each of these.
@@ -14,14 +14,18 @@ pub fn symbol(percentile: Percentile) -> Text { "P{operand(percentile.percent)}"
 
 // Writes a count or a percentage the same way in the working and on the graph. Its estimate has two
 // places, however narrow the classes are.
-pub fn count_text(count: Fraction) -> Text { with_estimate(count, whole(1)) }
+pub fn count_text(count: Fraction) -> Numeral { Numeral { text: with_estimate(count, whole(1)) } }
 
 // Returns the steps that go beside each graph. The method is beside the first.
-pub fn steps_by_graph(data: Distribution, all: [Answer]) -> List<List<Step>> {
+pub fn steps_by_graph(
+  data: Distribution,
+  all: [Answer],
+  places: Places? = none,
+) -> List<List<Step>> {
   var graphs = List<List<Step>>()
   for group in all.chunks(inks.size) {
     var beside: List<Step> = if graphs.is_empty() { [method_step()] } else { [] }
-    for i, answer in group { beside.push(answer_step(data, answer, inks[i])) }
+    for i, answer in group { beside.push(answer_step(data, answer, inks[i], places)) }
     graphs.push(beside)
   }
 
@@ -39,29 +43,30 @@ fn method_step() -> Step {
   }
 }
 
-fn answer_step(data: Distribution, answer: Answer, ink: Ink) -> Step {
+fn answer_step(data: Distribution, answer: Answer, ink: Ink, places: Places?) -> Step {
   (heading, lines) = match answer {
-    :percentile(found) => ("Find percentile {exact(found.percent)}", percentile_lines(data, found))
+    :percentile(found) =>
+      ("Find percentile {exact(found.percent)}", percentile_lines(data, found, places))
     :top(share, start) =>
-      ("Find where the top {operand(share)}% begins", percentile_lines(data, start))
+      ("Find where the top {operand(share)}% begins", percentile_lines(data, start, places))
     :below(reading) => (
       "Count below {exact(reading.value)}",
       below_lines(reading) + percentage_lines(data, reading.height),
     )
     :above(from, count) => {
-      place = exact(from.value)
+      value = exact(from.value)
       rest =
-        difference_lines(data, "Above {place}", fraction.from_count(data.total), from.height, count)
-      ("Count above {place}", below_lines(from) + rest)
+        difference_lines(data, "Above {value}", fraction.from_count(data.total), from.height, count)
+      ("Count above {value}", below_lines(from) + rest)
     }
     :between(low, high, count) => {
-      places = "{exact(low.value)} and {exact(high.value)}"
-      rest = difference_lines(data, "Between {places}", high.height, low.height, count)
+      values = "{exact(low.value)} and {exact(high.value)}"
+      rest = difference_lines(data, "Between {values}", high.height, low.height, count)
 
       // Lined up with so long a name, the heights' formulas would run off the page.
       heights = below_lines(low) + below_lines(high)
       return Step {
-        heading: "Count between {places}",
+        heading: "Count between {values}",
         ink,
         lines: heights + rest,
         lead_in: heights.size,
@@ -72,7 +77,7 @@ fn answer_step(data: Distribution, answer: Answer, ink: Ink) -> Step {
   Step { heading, ink, lines }
 }
 
-fn percentile_lines(data: Distribution, found: Percentile) -> List<Line> {
+fn percentile_lines(data: Distribution, found: Percentile, places: Places?) -> List<Line> {
   Reading { height, class, .. } = found.reading
   opening: List<Line> = [
     :prose(
@@ -80,7 +85,7 @@ fn percentile_lines(data: Distribution, found: Percentile) -> List<Line> {
         + "{range(class.lower, class.upper)}."
     ),
   ]
-  opening + graph_working.value_lines(data, found.reading, symbol(found))
+  opening + graph_working.value_lines(data, found.reading, symbol(found), places)
 }
 
 fn below_lines(reading: Reading) -> List<Line> {

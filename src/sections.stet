@@ -32,12 +32,13 @@ pub fn choose(solved: Problem, only: [Section]) -> List<Section> {
 
 // Returns the steps that go beside each of the section's figures.
 pub fn Section.steps_by_figure(self, solved: Problem) -> List<List<Step>> {
+  places = solved.entry.places
   match self {
     :totals => [table_working.steps_for(solved)]
-    :histogram => [graph_working.histogram_steps(solved.data)]
+    :histogram => [graph_working.histogram_steps(solved.data, places)]
     :polygon => [graph_working.polygon_steps(solved.data)]
-    :curves => [graph_working.curve_steps(solved.data)]
-    :questions => question_working.steps_by_graph(solved.data, solved.answers)
+    :curves => [graph_working.curve_steps(solved.data, places)]
+    :questions => question_working.steps_by_graph(solved.data, solved.answers, places)
   }
 }
 

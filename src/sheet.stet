@@ -57,11 +57,12 @@ fn min_working_width(section: Section) -> F64 {
 
 fn figures_for(section: Section, solved: Problem) -> List<Drawing> {
   variable = solved.entry.variable else "Value"
+  places = solved.entry.places
   match section {
     :totals => [typeset.table_of(table_working.columns(solved))]
-    :histogram => [graphs.histogram_of(solved.data, variable)]
+    :histogram => [graphs.histogram_of(solved.data, variable, places)]
     :polygon => [graphs.polygon_of(solved.data, variable)]
-    :curves => [graphs.curves_of(solved.data, variable)]
-    :questions => graphs.questions_of(solved.data, solved.answers, variable)
+    :curves => [graphs.curves_of(solved.data, variable, places)]
+    :questions => graphs.questions_of(solved.data, solved.answers, variable, places)
   }
 }

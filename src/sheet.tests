@@ -160,3 +160,10 @@ test "a question's labels have the ink and the numbers of its step" (lesson: Les
       and heights.words().has((height else "").replace(" ≈ ", "≈"))
   }
 }
+
+test "a rounded result is written alike under its graph and in the working" {
+  text = "{marks_table}ask: percentile 90\nplaces: 1"
+  page = Ruler.of_svg(svg(problem.solve(text), [:histogram, :curves, :questions]))
+  expect page.texts("tag") == ["Mode ≈ 46.2", "Q₁ = 36", "Median = 47", "Q₃ ≈ 58.1", "P90 ≈ 66.2"]
+  expect page.texts("answer") == ["≈ 46.2", "= 36", "= 47", "≈ 58.1", "≈ 22.1", "≈ 66.2"]
+}

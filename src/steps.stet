@@ -1,6 +1,6 @@
 // The pieces that written working is made of, and their form as plain text.
 import ./fraction { Fraction }
-import ./numerals
+import ./numerals { Numeral }
 
 // A step is written in the same ink as its construction on the graph.
 pub table Ink     | color: Str {
@@ -20,7 +20,7 @@ pub type Term = run(Text) | over(top: Text, bottom: Text)
 pub type Line =
   | prose(Text)
   | equation(left: List<Term>, right: List<Term>)  // `left` is empty if it continues the line above
-  | answer(name: Text, value: Text)
+  | answer(name: Text, value: Numeral)
 
 // The equals signs in the first `lead_in` lines are lined up apart from the rest.
 pub data Step { heading: Text, ink: Ink = :plain, lines: List<Line>, lead_in: Size = 0 }
@@ -43,7 +43,7 @@ fn Line.plain_text(self) -> Text {
   match self {
     :prose(text) => text
     :equation(left, right) => "{if left.is_empty() { " " } else { flat(left) }} = {flat(right)}"
-    :answer(name, value) => "{name} = {value}"
+    :answer(name, value) => "{name} {value.with_sign()}"
   }
 }
 

@@ -59,7 +59,7 @@ fn set_step(step: Step, number: Int, width: F64) -> Drawing {
       }
       :answer(name, value) => {
         block.write("name", Spot { x: sign_x - space, y: top + 4.2 }, name, strong, :end)
-        block.write("answer", Spot { x: sign_x, y: top + 4.2 }, "= {value}", strong)
+        block.write("answer", Spot { x: sign_x, y: top + 4.2 }, value.with_sign(), strong)
         top += line_height + 0.8
       }
     }
