@@ -160,17 +160,17 @@ fn constructions_for(
         ink,
       },
     ]
-    :below(reading) | :above(reading, _) => [upward(reading, ink)]
-    :between(low, high, _) => [upward(low, ink), upward(high, ink)]
+    :below(reading) | :above(reading, _) => [upward(reading, ink, places)]
+    :between(low, high, _) => [upward(low, ink, places), upward(high, ink, places)]
   }
 }
 
-fn upward(reading: Reading, ink: Ink) -> Construction {
+fn upward(reading: Reading, ink: Ink, places: Places?) -> Construction {
   Construction {
     corner: reading.point(),
     direction: :up_and_across,
     value: exact(reading.value),
-    height: count_text(reading.height).alone(),
+    height: count_text(reading.height, places).alone(),
     ink,
   }
 }

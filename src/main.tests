@@ -436,6 +436,104 @@ test "a half goes away from zero, and a rounded zero has no sign" with scenarios
   })
 }
 
+test "a count is rounded, and stays exact inside a sum" with scenarios {
+  with_tool(() => {
+    input = "{spring_marks}ask: percentile 90\nask: between 35 and 55\nplaces: 1\n"
+    ended = run_command(questions, input: input)
+    expect ended.exit_code == 0
+    expect ended.stdout == """
+      1. Read the rising curve both ways
+         The class that you reach starts at L, is w wide, and has a count of f, with F below it.
+         value = L + (h − F) ÷ f × w
+         count below = F + (value − L) ÷ w × f
+
+      2. Find percentile 90
+         h = 90% of 50 = 45 is reached in 59.5–69.5.
+         P90 = 59.5 + (45 − 39) ÷ 9 × 10
+         P90 ≈ 66.2
+
+      3. Count between 35 and 55
+         35 is in 29.5–39.5.
+         Below 35 = 6 + (35 − 29.5) ÷ 10 × 10
+         Below 35 = 11.5
+         55 is in 49.5–59.5.
+         Below 55 = 28 + (55 − 49.5) ÷ 10 × 11
+         Below 55 ≈ 34.1
+         Between 35 and 55 = 34.05 − 11.5
+         Between 35 and 55 ≈ 22.6
+         Percentage = 22.55 ÷ 50 × 100
+         Percentage = 45.1
+
+      """
+  })
+}
+
+test "with no places there's no point, and the counts are rounded too" with scenarios {
+  with_tool(() => {
+    input = "0-10 4\n10-20 6\nask: percentile 10\nask: above 12.5\nPlaces: 0\n"
+    ended = run_command(questions, input: input)
+    expect ended.exit_code == 0
+    expect ended.stdout == """
+      1. Read the rising curve both ways
+         The class that you reach starts at L, is w wide, and has a count of f, with F below it.
+         value = L + (h − F) ÷ f × w
+         count below = F + (value − L) ÷ w × f
+
+      2. Find percentile 10
+         h = 10% of 10 = 1 is reached in 0–10.
+         P10 = 0 + (1 − 0) ÷ 4 × 10
+         P10 ≈ 3
+
+      3. Count above 12.5
+         12.5 is in 10–20.
+         Below 12.5 = 4 + (12.5 − 10) ÷ 10 × 6
+         Below 12.5 ≈ 6
+         Above 12.5 = 10 − 5.5
+         Above 12.5 ≈ 5
+         Percentage = 4.5 ÷ 10 × 100
+         Percentage = 45
+
+      """
+  })
+}
+
+test "the places are the same however narrow the classes are" with scenarios {
+  with_tool(() => {
+    input =
+      "1.5-1.6 3\n1.6-1.9 7\nask: percentile 97.5\nask: below 1.55\nask: above 1.7\nplaces: 4\n"
+    ended = run_command(questions, input: input)
+    expect ended.exit_code == 0
+    expect ended.stdout == """
+      1. Read the rising curve both ways
+         The class that you reach starts at L, is w wide, and has a count of f, with F below it.
+         value = L + (h − F) ÷ f × w
+         count below = F + (value − L) ÷ w × f
+
+      2. Find percentile 97.5
+         h = 97.5% of 10 = 9.75 is reached in 1.6–1.9.
+         P97.5 = 1.6 + (9.75 − 3) ÷ 7 × 0.3
+         P97.5 ≈ 1.8893
+
+      3. Count below 1.55
+         1.55 is in 1.5–1.6.
+         Below 1.55 = 0 + (1.55 − 1.5) ÷ 0.1 × 3
+         Below 1.55 = 1.5
+         Percentage = 1.5 ÷ 10 × 100
+         Percentage = 15
+
+      4. Count above 1.7
+         1.7 is in 1.6–1.9.
+         Below 1.7 = 3 + (1.7 − 1.6) ÷ 0.3 × 7
+         Below 1.7 ≈ 5.3333
+         Above 1.7 = 10 − (16/3)
+         Above 1.7 ≈ 4.6667
+         Percentage = (14/3) ÷ 10 × 100
+         Percentage ≈ 46.6667
+
+      """
+  })
+}
+
 test "too many places, or a second places line, refuses the table" with scenarios {
   with_tool(() => {
     expect run_command("--text", input: "0-10 4\n10-20 6\nplaces: 7\n") == CommandResult {

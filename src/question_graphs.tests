@@ -3,6 +3,7 @@ import ./distribution { Point }
 import ./drawing { Spot }
 import ./fraction { whole }
 import ./graphs
+import ./numerals { Places }
 import ./problem
 import ./pupil { holds }
 import ./quizzes { Quiz }
@@ -11,7 +12,8 @@ import ./samples { number }
 
 fn graphs_for(text: Str) -> List<Ruler> {
   solved = problem.solve(text)
-  graphs.questions_of(solved.data, solved.answers, "Mark").map(graph => Ruler(graph))
+  graphs.questions_of(solved.data, solved.answers, "Mark", solved.entry.places)
+    .map(graph => Ruler(graph))
 }
 
 // What one construction should be. `question` counts from the first on its graph.
@@ -114,6 +116,12 @@ test "a count's estimate is under its fraction" {
   expect labels[4].at.x == labels[3].at.x and 3.0 < labels[4].at.y - labels[3].at.y < 4.0
 }
 
+test "a count is rounded beside its graph, and a height h or a value that was asked isn't" {
+  drawn = graphs_for("0-0.3 1\n0.3-0.6 1\nask: above 0.25\nask: percentile 100/3\nplaces: 1")[0]
+  labels = drawn.marks(["height", "estimate", "tag"])
+  expect labels.map(mark => mark.text) == ["P(100/3) = 0.2", "0.25", "≈ 0.8", "2/3"]
+}
+
 test "constructions that coincide leave gaps for each other's dashes" {
   drawn = graphs_for("0-10 4\nask: below 5\nask: between 2 and 5\nask: above 5")[0]
   expect drawn.attributes(each("riser", "level"), "stroke-dasharray")
@@ -141,6 +149,10 @@ fn expect_nothing_covered(drawn: Ruler) {
 
 test "no label covers another, a line or a point" (quiz: Quiz) {
   for drawn in graphs_for(quiz.text()) { expect_nothing_covered(drawn) }
+}
+
+test "nor when the results are rounded" (quiz: Quiz, places: Places) {
+  for drawn in graphs_for("{quiz.text()}\nplaces: {places}") { expect_nothing_covered(drawn) }
 }
 
 test "nor when the questions are the same or close together, or at an edge" {

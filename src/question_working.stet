@@ -4,7 +4,7 @@ import ./curve { Reading }
 import ./distribution { Distribution }
 import ./fraction { Fraction, whole }
 import ./graph_working
-import ./numerals { Numeral, Places, exact, range, with_estimate }
+import ./numerals { Numeral, Places, exact, range }
 import ./steps { Ink, Line, Step, equals, operand }
 
 // A graph holds one question for each of these.
@@ -12,9 +12,11 @@ pub const inks: List<Ink> = [:first_question, :second_question, :third_question]
 
 pub fn symbol(percentile: Percentile) -> Text { "P{operand(percentile.percent)}" }
 
-// Writes a count or a percentage the same way in the working and on the graph. Its estimate has two
-// places, however narrow the classes are.
-pub fn count_text(count: Fraction) -> Numeral { Numeral { text: with_estimate(count, whole(1)) } }
+// Writes a count or a percentage the same way in the working and on the graph. Without `places`,
+// its estimate has two, however narrow the classes are.
+pub fn count_text(count: Fraction, places: Places?) -> Numeral {
+  numerals.result_of(count, places, whole(1))
+}
 
 // Returns the steps that go beside each graph. The method is beside the first.
 pub fn steps_by_graph(
@@ -51,20 +53,20 @@ fn answer_step(data: Distribution, answer: Answer, ink: Ink, places: Places?) ->
       ("Find where the top {operand(share)}% begins", percentile_lines(data, start, places))
     :below(reading) => (
       "Count below {exact(reading.value)}",
-      below_lines(reading) + percentage_lines(data, reading.height),
+      below_lines(reading, places) + percentage_lines(data, reading.height, places),
     )
     :above(from, count) => {
       value = exact(from.value)
-      rest =
-        difference_lines(data, "Above {value}", fraction.from_count(data.total), from.height, count)
-      ("Count above {value}", below_lines(from) + rest)
+      total = fraction.from_count(data.total)
+      rest = difference_lines(data, "Above {value}", total, from.height, count, places)
+      ("Count above {value}", below_lines(from, places) + rest)
     }
     :between(low, high, count) => {
       values = "{exact(low.value)} and {exact(high.value)}"
-      rest = difference_lines(data, "Between {values}", high.height, low.height, count)
+      rest = difference_lines(data, "Between {values}", high.height, low.height, count, places)
 
       // Lined up with so long a name, the heights' formulas would run off the page.
-      heights = below_lines(low) + below_lines(high)
+      heights = below_lines(low, places) + below_lines(high, places)
       return Step {
         heading: "Count between {values}",
         ink,
@@ -88,10 +90,10 @@ fn percentile_lines(data: Distribution, found: Percentile, places: Places?) -> L
   opening + graph_working.value_lines(data, found.reading, symbol(found), places)
 }
 
-fn below_lines(reading: Reading) -> List<Line> {
+fn below_lines(reading: Reading, places: Places?) -> List<Line> {
   Reading { height, class, value } = reading
   name = "Below {exact(value)}"
-  answer: Line = :answer(name, count_text(height))
+  answer: Line = :answer(name, count_text(height, places))
   if reading.is_on_boundary() {
     return [:prose("{exact(value)} is a boundary, so take its running total."), answer]
   }
@@ -117,17 +119,18 @@ fn difference_lines(
   larger: Fraction,
   smaller: Fraction,
   count: Fraction,
+  places: Places?,
 ) -> List<Line> {
   subtraction: List<Line> = [
     equals(name, "{operand(larger)} − {operand(smaller)}"),
-    :answer(name, count_text(count)),
+    :answer(name, count_text(count, places)),
   ]
-  subtraction + percentage_lines(data, count)
+  subtraction + percentage_lines(data, count, places)
 }
 
-fn percentage_lines(data: Distribution, count: Fraction) -> List<Line> {
+fn percentage_lines(data: Distribution, count: Fraction, places: Places?) -> List<Line> {
   [
     :equation([:run("Percentage")], [:over(operand(count), "{data.total}"), :run("× 100")]),
-    :answer("Percentage", count_text(answers.percentage(data, count))),
+    :answer("Percentage", count_text(answers.percentage(data, count), places)),
   ]
 }
