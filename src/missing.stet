@@ -43,6 +43,9 @@ pub data Solved { equation: Equation, count: Nat, data: Distribution }
 // The missing count works out to `root`, which is negative or isn't whole.
 pub data NotACount { root: Fraction }
 
+// With `count`, the curve is level at half the total from `start`, which is before the median.
+pub data LevelCurve { count: Nat, start: Fraction }
+
 // Fills in the one count that's none.
 pub fn solve(boundaries: Boundaries, counts: [Nat?], median: Fraction) -> Solved {
   require counts.size + 1 == boundaries.values.size
@@ -68,12 +71,7 @@ pub fn solve(boundaries: Boundaries, counts: [Nat?], median: Fraction) -> Solved
   // The equation can also hold further along a level stretch of the curve than the median.
   data = Distribution(boundaries, counts.map(each => each else count))
   actual = quartiles.read_off(data, :median).value
-  if actual != median {
-    fail Refusal {
-      message: "the missing count works out to {count}, but the curve is then level from "
-        + "{exact(actual)} to {exact(median)}, and the median is read at {exact(actual)}",
-    }
-  }
+  if actual != median { fail LevelCurve { count, start: actual } }
 
   Solved { equation, count, data }
 }

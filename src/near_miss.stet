@@ -5,20 +5,27 @@ import ./boundaries { Boundaries }
 import ./distribution { Distribution }
 import ./fraction { Fraction }
 import ./missing { Solved }
-import ./numerals { exact, with_estimate }
+import ./numerals { Places, exact }
 import ./quartiles
 import ./refusal { Refusal }
 
 // `root` is what the missing count worked out to.
-pub fn refuse(boundaries: Boundaries, counts: [Nat?], root: Fraction) -> Refusal {
+pub fn refuse(boundaries: Boundaries, counts: [Nat?], root: Fraction, places: Places?) -> Refusal {
   var message =
     "the missing count works out to {exact(root)}, but it has to be a whole number, 0 or more"
   if nearest_count(root) is some(count) and solved_as(boundaries, counts, count) is some(solved) {
-    median = with_estimate(solved.equation.median, solved.data.narrowest_width)
-    message.add(". A count of {count} would give a median of {median}")
+    message.add(". A count of {count} would give a median of {median_to_enter(solved, places)}")
   }
 
   Refusal { message }
+}
+
+// Unlike any other result, this keeps its exact value when it's rounded, since nothing else would
+// be accepted.
+fn median_to_enter(solved: Solved, places: Places?) -> Text {
+  median = solved.equation.median
+  written = numerals.result_of(median, places, solved.data.narrowest_width)
+  if written.is_rounded { "{exact(median)} {written.with_sign()}" } else { written.text }
 }
 
 // Returns the nearest whole number, or none if that's negative. A half goes up, even from −0.5.

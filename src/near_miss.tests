@@ -35,6 +35,16 @@ expect refusal_of("median: 9.375; 0-10 4; 10-20 4; 20-30 ?")
 expect refusal_of("median: -0.067; -0.2--0.1 1; -0.1-0 3; 0-0.1 ?")
   == plain("−0.02") + ". A count of 0 would give a median of −1/15 ≈ −0.067"
 
+// With `places`, the median to enter is still exact, and the count isn't a result.
+expect refusal_of("median: 28.3; {marks}; places: 1")
+  == plain("5.12") + ". A count of 5 would give a median of 85/3 ≈ 28.3"
+
+expect refusal_of("median: 27.4; 10-19 3; 20-29 5; 30-39 ?; places: 0")
+  == plain("5.9") + ". A count of 6 would give a median of 27.5 ≈ 28"
+
+expect refusal_of("median: 27.4; 10-19 3; 20-29 5; 30-39 ?; places: {each(1, 6)}")
+  == plain("5.9") + ". A count of 6 would give a median of 27.5"
+
 // The nearest number is negative.
 expect refusal_of("median: 9.37; 0-10 4; 10-20 4; 20-30 ?") == plain("−0.504")
 
@@ -46,7 +56,7 @@ test "a count isn't suggested if its median wouldn't find it" {
   // Any count above 0 gives this table a median of 15. In the second, 0 gives no median at all.
   (text, count) = each(("0-10 4\n10-20 ?\n20-30 4", "3.2"), ("0-10 0\n10-20 ?", "0.2"))
   rows = entry.parse(text).rows
-  refusal = refuse(boundaries.repair(rows, none), rows.map(row => row.count), number(count))
+  refusal = refuse(boundaries.repair(rows, none), rows.map(row => row.count), number(count), none)
   expect refusal.message == plain(count)
 }
 
@@ -86,6 +96,27 @@ test "a suggestion has the nearest count, and entering its median finds that cou
 ) {
   median = lesson.quartile(2).plus(lesson.width(0).times(whole(nudge)).over(whole(101)))
   _ = check_advice(lesson, Int(pick) % lesson.size(), median)
+}
+
+test "the same median is suggested with places, and is accepted with them" (
+  lesson: Lesson,
+  pick: u8,
+  nudge: i8,
+  places: Places,
+) {
+  index = Int(pick) % lesson.size()
+  median = lesson.quartile(2).plus(lesson.width(0).times(whole(nudge)).over(whole(101)))
+  text = hiding(lesson, index, exact(median))
+  (_, advice) = refusal_of(text).cut_text(". A count of ")
+  (count, some(written)) = (advice else return).cut_text(" would give a median of ")
+    else panic("a suggestion has a count and a median")
+  to_enter = written.cut(' ').0
+  rounded = pupil.round_by_hand(number(to_enter), places)
+  expect refusal_of("{text}\nplaces: {places}").cut_text(" would give a median of ").1
+    == if rounded.starts_with("≈") { "{to_enter} {rounded}" } else { "{to_enter}" }
+
+  solved = problem.solve("{hiding(lesson, index, to_enter)}\nplaces: {places}")
+  expect "{solved.data.classes[index].count}" == count
 }
 
 // Small counts make halves, empty classes and level curves common.

@@ -4,9 +4,9 @@ import ./boundaries { is_gap_of, is_repair_of }
 import ./distribution { Distribution }
 import ./entry { Entry }
 import ./fraction { Fraction }
-import ./missing { Equation }
+import ./missing { Equation, LevelCurve }
 import ./near_miss
-import ./numerals { exact }
+import ./numerals { Places, exact, to_places }
 import ./quartiles
 import ./questions
 import ./refusal { Refusal, at_line }
@@ -59,7 +59,7 @@ pub fn solve(text: Str) -> Problem {
   ) {
     [] => {
       complete = Distribution(repaired, entered.rows.filter_map(row => row.count))
-      if entered.median is some(median) { check_median(complete, median) }
+      if entered.median is some(median) { check_median(complete, median, entered.places) }
       (none, complete)
     }
     [row] => {
@@ -68,8 +68,12 @@ pub fn solve(text: Str) -> Problem {
         "to find this count, give the median on a line such as median: 32.5",
       )
       counts = entered.rows.map(each => each.count)
-      solved = missing.solve(repaired, counts, median) catch missing.NotACount(e) {
-        fail near_miss.refuse(repaired, counts, e.root)
+      solved = missing.solve(repaired, counts, median) catch failure {
+        fail match failure {
+          missing.NotACount(e) => near_miss.refuse(repaired, counts, e.root, entered.places)
+          LevelCurve(level) => refuse_level(level, median, entered.places)
+          Refusal(refusal) => refusal
+        }
       }
 
       (solved.equation, solved.data)
@@ -81,9 +85,23 @@ pub fn solve(text: Str) -> Problem {
   Problem { entry: entered, gap: repaired.gap, equation, data, answers: answered }
 }
 
-fn check_median(data: Distribution, given: Fraction) {
+fn check_median(data: Distribution, given: Fraction, places: Places?) {
   actual = quartiles.read_off(data, :median).value
-  if actual != given {
-    fail Refusal { message: "these counts have a median of {exact(actual)}, not {exact(given)}" }
+  if actual == given { return }
+
+  // "≈ 28.3, not 28.3" would seem to contradict itself.
+  written = to_places(actual, places)
+  is_close = to_places(given, places).text == written.text and written.is_rounded
+  denial = if is_close { "not exactly" } else { "not" }
+  fail Refusal {
+    message: "these counts have a median of {written.alone()}, {denial} {exact(given)}",
+  }
+}
+
+fn refuse_level(level: LevelCurve, given: Fraction, places: Places?) -> Refusal {
+  median = to_places(level.start, places).alone()
+  Refusal {
+    message: "the missing count works out to {level.count}, but the curve is then level from "
+      + "{exact(level.start)} to {exact(given)}, and the median is read at {median}",
   }
 }

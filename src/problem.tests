@@ -46,6 +46,24 @@ expect counts("median: 9; 0-10 ?; 10-20 ?") == "line 3: only one count can be mi
 expect counts("median: 10; 0-10 4; 10-20 4") == "4 4"
 expect counts("median: 11; 0-10 4; 10-20 4") == "these counts have a median of 10, not 11"
 
+// With `places`, the table's median is rounded, but a boundary isn't, nor the median that was
+// given.
+expect counts("places: 1; median: 12.25; 0-10 4; 10-20 6")
+  == "these counts have a median of ≈ 11.7, not 12.25"
+
+expect counts("places: 1; median: 10.01; 0-10 4; 10-20 4")
+  == "these counts have a median of 10, not 10.01"
+
+expect counts("places: 0; median: 19.5; 0-9 4; 10-19 ?; 20-29 4")
+  == "the missing count works out to 0, but the curve is then level from 9.5 to 19.5, and the median is read at ≈ 10"
+
+test "a given median has to be exact, however few places there are" {
+  given = each("11.7", "11.67")
+  expect counts("places: 1; median: {given}; 0-10 4; 10-20 6")
+    == "these counts have a median of ≈ 11.7, not exactly {given}"
+  expect counts("places: 1; median: 35/3; 0-10 4; 10-20 6") == "4 6"
+}
+
 // The sample's lines, with one count hidden and a median given.
 fn hiding(sample: Sample, index: Int, median: Fraction) -> Text {
   var rows = sample.rows()
