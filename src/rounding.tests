@@ -1,0 +1,113 @@
+// Compares a sheet that has a `places` line with the exact one, which the other tests check.
+import ./graphs
+import ./numerals { Places }
+import ./problem { Problem }
+import ./pupil { round_by_hand }
+import ./quizzes { Quiz }
+import ./ruler { Ruler }
+import ./sections { Section }
+import ./sheet
+
+fn exact_and_rounded(quiz: Quiz, places: Places) -> (Problem, Problem) {
+  (problem.solve(quiz.text()), problem.solve("places: {places}\n{quiz.text()}"))
+}
+
+const result_names: List<Text> = ["Mode", "Q₁", "Median", "Q₃", "IQR", "Below", "Above", "Between"]
+
+// Corrects a line such as "Q₃ = 1279/22 ≈ 58.14" by hand. Any other, such as a sum, is left alone.
+fn corrected(line: Str, places: Places) -> Text {
+  (name, some(rest)) = line.cut_text(" = ") else return line
+  value = numerals.parse(rest.cut_text(" ≈ ").0) else return line
+
+  // A percentile and a percentage both begin with P.
+  word = name.trim().cut(' ').0
+  if not result_names.has(word) and not word.starts_with("P") { return line }
+  "{name} {round_by_hand(value, places)}"
+}
+
+test "each result in the working is rounded from its exact value, and nothing else changes" (
+  quiz: Quiz,
+  places: Places,
+) {
+  (exact, rounded) = exact_and_rounded(quiz, places)
+  expect sections.plain_text(rounded, Section.all)
+    == sections.plain_text(exact, Section.all)
+      .split('\n')
+      .map(line => corrected(line, places))
+      .join("\n")
+}
+
+fn page_of(solved: Problem, chosen: [Section]) -> Ruler { Ruler.of_svg(sheet.svg(solved, chosen)) }
+
+// The results in a page's working, as in "Q₃ ≈ 58.1".
+fn results_on(page: Ruler) -> List<Text> {
+  (names, values) = (page.texts("name"), page.texts("answer"))
+  List.filled_by(names.size, i => "{names[i]} {values[i]}")
+}
+
+test "a result has the same digits on its graph as in the working" (quiz: Quiz, places: Places) {
+  (exact, rounded) = exact_and_rounded(quiz, places)
+  chosen: List<Section> = [:histogram, :curves, :questions]
+  (before, after) = (page_of(exact, chosen), page_of(rounded, chosen))
+  results = results_on(after)
+  expect results == results_on(before).map(result => corrected(result, places))
+  expect after.texts("tag") == before.texts("tag").map(tag => corrected(tag, places))
+  expect after.texts("tag").all(tag => not tag.has(' ') or results.has(tag))
+}
+
+test "a count beside a graph has the digits of its working, and a height h is exact" (
+  quiz: Quiz,
+  places: Places,
+) {
+  page = page_of(exact_and_rounded(quiz, places).1, [:questions])
+  results = results_on(page)
+  var expected = List<Text>()
+  for i in 0..quiz.asks.size {
+    for point in quiz.points(i) {
+      if quiz.count(i) is none {
+        expected.push(numerals.exact(point.y))
+      } else {
+        count = round_by_hand(point.y, places)
+        expect results.has("Below {numerals.exact(point.x)} {count}")
+        expected.push(count.trim_prefix("= "))
+      }
+    }
+  }
+
+  expect page.texts("height").sorted() == expected.sorted() and page.texts("estimate").is_empty()
+}
+
+const plotted: List<Text> = [
+  "bar", "diagonal", "rising", "falling", "level", "drop", "riser", "arrow",
+]
+
+test "nothing is drawn from a rounded number" (quiz: Quiz, places: Places) {
+  (exact, rounded) = exact_and_rounded(quiz, places)
+  expect sheet.svg(rounded, [:totals, :polygon]) == sheet.svg(exact, [:totals, :polygon])
+
+  chosen: List<Section> = [:histogram, :curves]
+  (before, after) = (page_of(exact, chosen), page_of(rounded, chosen))
+  for role in plotted + ["across", "up", "scale", "height"] {
+    expect after.elements(role) == before.elements(role)
+  }
+}
+
+// These graphs move sideways with the width of their labels, so they're read from their axes.
+test "nor is a question's construction" (quiz: Quiz, places: Places) {
+  solved = exact_and_rounded(quiz, places).1
+  var corners = List
+    .filled_by(quiz.asks.size, i => i)
+    .flat_map(i => quiz.points(i).map(point => (point, if quiz.count(i) is none { 1 } else { 0 })))
+    .reversed()
+  for graph in graphs.questions_of(solved.data, solved.answers, "Mark", places) {
+    drawn = Ruler(graph)
+    for level in drawn.values("level") {
+      (point, end) = corners.pop() else panic("each level line has a question")
+      expect drawn.is_at(level[end], point.x, point.y)
+    }
+
+    expect ["level", "drop", "riser"].all(role => drawn.is_on_grid(role))
+  }
+
+  expect corners.is_empty()
+}
