@@ -77,6 +77,9 @@ pub fn Numeral.alone(self) -> Text {
 
 // Writes a result exactly, unless that takes more than `places`.
 pub fn to_places(value: Fraction, places: Places?) -> Numeral {
+  claim result.is_rounded
+    == (places is some(wanted) and value.top() * big.power(10, wanted) % value.bottom() != 0)
+
   if places is some(count) and rounded_digits(value, count) is some(digits) {
     return Numeral { text: with_point(digits, count), is_rounded: true }
   }
@@ -95,9 +98,25 @@ pub fn result_of(value: Fraction, places: Places?, detail: Fraction) -> Numeral 
 
 // Returns the digits of the rounded value without their point, or none if it needs no rounding.
 fn rounded_digits(value: Fraction, places: Places) -> Integer? {
-  shifted = value.times(power_of_ten(places))
-  digits = shifted.rounded(:half_up)
-  if fraction.from_integer(digits) == shifted { none } else { digits }
+  // The value is `scaled / value.bottom()` units of the last place.
+  spec scaled = value.top() * big.power(10, places)
+  claim (result is none) == (scaled % value.bottom() == 0)
+  claim if result is some(found) {
+    big.is_rounded_quotient(found.value(), scaled, value.bottom(), :half_up)
+  }
+
+  // No other number with so many places is nearer, and a value never changes its sign.
+  claim if result is some(found) {
+    every other: Int {
+      (found.value() * value.bottom() - scaled).abs() <= (other * value.bottom() - scaled).abs()
+    }
+  }
+
+  claim if result is some(found) { found.value() * value.top() >= 0 }
+
+  shifted = value.numerator.mul(power_of_ten(places).numerator)
+  digits = shifted.div_rounded(value.denominator, :half_up) else panic("a denominator isn't 0")
+  if digits.mul(value.denominator).sub(shifted).is_zero() { none } else { digits }
 }
 
 fn signed(number: Integer) -> Text { "{sign(number)}{number.magnitude}" }
