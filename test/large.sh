@@ -51,6 +51,18 @@ timeout 60 "$PROGRAM" many --only questions --out many.svg
 test "$(grep -c 'class="rising"' many.svg)" = 4
 test "$(grep -c '>P50 = 200004.5<' many.svg)" = 3
 
+# With places, each of its 20,001 modes is rounded, in the working and under the graph.
+{ cat many; echo 'places: 0'; } > whole
+timeout 60 "$PROGRAM" whole --out many.svg
+test "$(grep -c '>Mode ≈ [0-9]*<' many.svg)" = 20001
+test "$(grep -c '>P50 ≈ 200005<' many.svg)" = 3
+
+# A result of 3,000 digits loses none of them to the rounding.
+printf '%s-%s8 3\nask: percentile 100/3\nplaces: 6\n' "${long}7" "$long" > thirds
+timeout 60 "$PROGRAM" thirds --out long.svg
+grep -qF ">P(100/3) ≈ ${long}7.333333<" long.svg
+grep -qF ">≈ ${long}7.333333<" long.svg
+
 # Questions of 3,000 digits are answered, and a value beyond them is refused.
 printf 'ask: top 0.%s%%\nask: between 1/%s and %s1/3\nask: above %s\n' \
   "$long" "$long" "$long" "$long" >> long
