@@ -46,11 +46,23 @@ Up to twelve `ask:` lines can go anywhere in the table, in capitals or not. Thei
 They're answered in the order written, from the finished table, in a last section that has three to a graph. examples/questions.txt has these five.
 
 - `percentile p` is where the rising curve first reaches p% of N, and `top p%` is percentile 100 − p. p has to be above 0 and below 100.
-- `below` is the rising curve's height at that value, `above` is N less that, and `between` is the difference of two heights, with the lower value written first. Each ends with its percentage of N. A count is never rounded to a whole number.
+- `below` is the rising curve's height at that value, `above` is N less that, and `between` is the difference of two heights, with the lower value written first. Each ends with its percentage of N. A count isn't rounded to a whole number, unless you give `places: 0`.
 - A value is a place on the axis, from the first boundary to the last, and the gap never moves it. With whole marks in 30-39 and 40-49, ask `below 39.5` for those who missed a pass mark of 40.
 
+## Rounding the results
+To give the answers as a mark scheme does, add one line anywhere in the table, with a whole number from 0 to 6:
+
+    places: 1
+
+It applies to each mode, the median, the quartiles, the interquartile range, and each question's percentile, counts and percentage, in the working, on the graphs and in messages.
+
+- A result that's exact in that many places is written as it is, with no added zeros: `Median = 47`.
+- Any other is just `≈` and exactly that many places: `Q₃ ≈ 58.1` in place of `Q₃ = 1279/22 ≈ 58.14`. A half goes away from zero, so −4.25 gives `≈ −4.3`, and a rounded zero has no minus sign.
+- The numbers inside a sum stay exact, as in `Q₃ − Q₁ = (1279/22) − 36`. So do the heights h, the boundaries, the bars' heights, the plotted points, the axes and the finished table. Nothing is worked out or drawn from a rounded number.
+- A `median` that you give still has to be exact. So a refusal that suggests one for a missing count keeps its exact value, as in `85/3 ≈ 28.3`.
+
 ## How far it can be trusted
-**Proved,** for every table that's accepted and every run that finishes. The proofs start from the rows as they were read, and end at exact values, before anything is written or drawn.
+**Proved,** for every table that's accepted and every run that finishes. The proofs start from the rows as they were read, and end at numbers, before anything is written or drawn.
 - Adding, subtracting, multiplying, dividing and comparing fractions is exact. They're always in lowest terms, so two are equal just when their values are.
 - The finished table has one class for each row, with the count that you gave. The rows all have the same gap between them, and each limit has moved outward by exactly half of it. If you gave a `gap`, it's exactly that one.
 - Each class has some width and ends where the next begins, and the running totals add up.
@@ -61,16 +73,18 @@ They're answered in the order written, from the finished table, in a last sectio
 - Each question has one answer, in the order written. A percentile is exactly where the rising curve first reaches p% of N, and `top p%` is percentile 100 − p. `below` is the curve's height at your value, `above` is N less that, and `between` is the difference of two heights.
 - The count below percentile p is exactly p% of N, and percentiles 25, 50 and 75 are the quartiles.
 - The count between two values is the same share of N as the histogram's area between them is of its whole area.
+- The rounding for `places` leaves a value alone just when it's exact in that many places. Otherwise it finds the nearest number with that many, takes a half away from zero, and never crosses zero. Which values are put through it, and writing out their digits, is only tested.
 - On every scale, a centimetre stands for 1, 2 or 5 times a power of ten. A scale covers the range that it's asked for, in the space that it's given. That each graph asks for the right range and space is only tested.
 
 **Checked on every run:** a missing count is a whole number, 0 or more, and the finished table has any median that you gave, so a count is never rounded to fit. Before a refusal suggests a median, the table is solved again from it, and has to give the count that's named.
 
 **Only tested:**
 - Reading the table and sorting its rows, that a valid table is accepted, telling a gap from a class that was left out, and that a missing count is found whenever there's just one answer.
-- Reading the questions, and which of them are refused.
+- Reading `places` and the questions, and which of them are refused.
 - What a refusal says: which classes it names, the `gap` line that it offers, and that it suggests the nearest count, with a median that you can enter as it's written.
 - That `--out` doesn't overwrite the table.
 - The written working, with its percentages and rounded estimates. The tests work out every printed equation as a pupil would, check every cell of the finished table, and read both back from the sheet.
+- That `places` rounds every result from its exact value, to the same digits on its graph as in the working, and changes no other number and moves no construction. The tests round the exact sheet by long division, and compare.
 - All of the drawing. The tests measure the SVG against the numbers on its axes, and find each bar, curve and construction within 0.002 mm of where it belongs. They also measure the squares against real centimetres and the printed scale, and check that the constructions are dashed and have their working beside them, and that no label covers a line or a point. On the questions' graphs they check too that each construction stays on the grid and leads to its own two numbers, and that no label covers another. They don't render it, so lettering that overlaps in your font could go unnoticed.
 
 The generated tables for those tests have whole-number, decimal and fractional limits, narrow and wide classes, gaps that are given or guessed, ties, missing counts, and questions that coincide or are on a boundary.
