@@ -91,7 +91,8 @@ fn check_median(data: Distribution, given: Fraction, places: Places?) {
 
   // "≈ 28.3, not 28.3" would seem to contradict itself.
   written = to_places(actual, places)
-  is_close = to_places(given, places).text == written.text and written.is_rounded
+  is_close = written.is_rounded
+    and numerals.parse(written.text) == numerals.parse(to_places(given, places).text)
   denial = if is_close { "not exactly" } else { "not" }
   fail Refusal {
     message: "these counts have a median of {written.alone()}, {denial} {exact(given)}",

@@ -64,6 +64,9 @@ test "a given median has to be exact, however few places there are" {
   expect counts("places: 1; median: 35/3; 0-10 4; 10-20 6") == "4 6"
 }
 
+expect counts("places: 1; median: 10; 0-10 400; 10-20 401")
+  == "these counts have a median of ≈ 10.0, not exactly 10"
+
 // The sample's lines, with one count hidden and a median given.
 fn hiding(sample: Sample, index: Int, median: Fraction) -> Text {
   var rows = sample.rows()
