@@ -62,19 +62,20 @@ It applies to each mode, the median, the quartiles, the interquartile range, and
 - A `median` that you give still has to be exact. So a refusal that suggests one for a missing count keeps its exact value, as in `85/3 ≈ 28.3`.
 
 ## How far it can be trusted
-**Proved,** for every table that's accepted and every run that finishes. The proofs start from the rows as they were read, and end at numbers, before anything is written or drawn.
-- Adding, subtracting, multiplying, dividing and comparing fractions is exact. They're always in lowest terms, so two are equal just when their values are.
+**Proved,** for every table that's accepted and every run that finishes. These proofs are about the arithmetic alone. Reading your rows, settings and questions is only tested, and so is writing or drawing those numbers on the sheet.
+- Adding, subtracting, multiplying, dividing and comparing fractions is exact. They're always in lowest terms.
 - The finished table has one class for each row, with the count that you gave. The rows all have the same gap between them, and each limit has moved outward by exactly half of it. If you gave a `gap`, it's exactly that one.
 - Each class has some width and ends where the next begins, and the running totals add up.
 - Each bar stands on its class. If the widths differ, its area is its count, and otherwise its height is.
-- Every tallest bar is in exactly one mode's peak, unless there are several bars and all of them tie, when there's no mode. No other bar is. Each mode is exactly on both of its construction lines, which go to the tops of the peak's real neighbours.
-- The polygon goes through the middle of each bar's top, and both of its ends are at 0. How far out they are is only tested.
-- The rising and falling curves have the counts below and above each boundary. The lower quartile, the median and the upper quartile are exactly where the rising curve first reaches N/4, N/2 and 3N/4.
+- Each tallest bar gives one mode, and no other bar does. Neighbours that tie count as one wide bar, and if there are several bars and all of them tie, there's no mode.
+- A mode is exactly where its two construction lines cross. They go from its bar's top corners to the tops of the neighbouring bars, or to 0 at an end of the table.
+- The polygon goes through the middle of each bar's top, and both of its ends have a height of 0. How far out they are is only tested.
+- The rising and falling curves have the counts below and above each boundary. The lower quartile, the median and the upper quartile are exactly where the rising curve first reaches N/4, N/2 and 3N/4, where N is the total count. The interquartile range is only tested.
 - Each question has one answer, in the order written. A percentile is exactly where the rising curve first reaches p% of N, and `top p%` is percentile 100 − p. `below` is the curve's height at your value, `above` is N less that, and `between` is the difference of two heights.
 - The count below percentile p is exactly p% of N, and percentiles 25, 50 and 75 are the quartiles.
 - The count between two values is the same share of N as the histogram's area between them is of its whole area.
-- The rounding for `places` leaves a value alone just when it's exact in that many places. Otherwise it finds the nearest number with that many, takes a half away from zero, and never crosses zero. Which values are put through it, and writing out their digits, is only tested.
-- On every scale, a centimetre stands for 1, 2 or 5 times a power of ten. A scale covers the range that it's asked for, in the space that it's given. That each graph asks for the right range and space is only tested.
+- Rounding to `places` gives the nearest number with that many places, and a half goes away from zero. A value that's already exact in that many is left alone. Which numbers on the sheet get rounded is only tested.
+- On every axis, a centimetre stands for 1, 2 or 5 times a power of ten. The axis covers the range that it was chosen for, but that this takes in the whole graph, and fits the page, is only tested.
 
 **Checked on every run:** a missing count is a whole number, 0 or more, and the finished table has any median that you gave, so a count is never rounded to fit. Before a refusal suggests a median, the table is solved again from it, and has to give the count that's named.
 
