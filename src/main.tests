@@ -28,6 +28,36 @@ test "--text prints the working, and --only chooses sections" with scenarios {
 
 const totals = "--text --only totals"
 
+test "no row is lost after a comment or a title, however its line ends" with scenarios {
+  with_tool(() => {
+    input = each(
+      "# Year 9\r0-10 5\n10-20 6\n20-30 4\n",
+      "title: Year 9\u{2028}0-10 5\r10-20 6\r\n# the last\u{b}20-30 4\r",
+    )
+    ended = run_command(totals, input: input)
+    expect ended.exit_code == 0
+    expect ended.stdout == """
+      1. Check the class boundaries
+         There are no gaps to close, so the limits are already the boundaries.
+
+      2. Add up the counts
+         Running totals from the first class give the count below each upper boundary, and from the last class the count above each lower boundary. Both end at 5 + 6 + 4.
+         N = 15
+
+      """
+  })
+}
+
+test "a refusal counts lines that end in different ways" with scenarios {
+  with_tool(() => {
+    input = "# Year 9\r0-10 5\r\n10-20 6\u{2029}20-30 four\n"
+    expect run_command(totals, input: input) == CommandResult {
+      exit_code: 1,
+      stderr: "ogive: line 4: a count has to be a whole number, 0 or more, or ? if it's missing\n",
+    }
+  })
+}
+
 test "a table of midpoints is worked with the gap that's given" with scenarios {
   with_tool(() => {
     ended = run_command(totals, input: "gap: 10\nmedian: 27.5\n10 4\n20 ?\n30 12\n40 4\n")
