@@ -18,6 +18,7 @@
 11. Each question's construction lands on the numbers printed for it, as they were before any rounding, and stays on the grid.
 12. A result is rounded once, from its exact value. Nothing is worked out or drawn from a rounded number.
 13. A result has the same digits on its graph as in the working.
+14. The same lines give the same sheet, whichever endings they have.
 
 ## Other rules
 - Classes that overlap are refused, as are a class with no width, an open class such as "60+", and a table whose counts are all 0.

@@ -26,6 +26,7 @@ It exits with 1 if the table is refused or has no questions for `--only question
     70-89   2
 
 - Each row has a class and its count, with spaces, a tab, a comma, a semicolon, a colon or `|` between them. Rows can be in any order, and a line that starts with `#` is a comment.
+- A line ends with LF, CR, CR LF (which is one ending), a vertical tab, a form feed, U+0085, U+2028 or U+2029, in any mixture. Messages number the lines that way.
 - A class is `10-19`, `-5 to 0`, or a single value such as `3`. Limits, the median and the gap can be decimals, or fractions such as `98/3`.
 - If there's the same gap between all the classes, each limit moves outward by half of it, so 10-29 becomes 9.5–29.5. If the gaps differ, or are so wide that a class seems to be missing, the table is refused.
 - Whether a class is missing is a guess, and it can be wrong either way: the midpoints `10`, `20`, `30` are refused, and `10-19`, `25-39` is repaired though you may have dropped a row. To settle it, give the gap on a line such as `gap: 10`. Then the table is refused unless every gap is exactly that, and each limit moves outward by half of it, even if there's only one class.
@@ -81,6 +82,7 @@ It applies to each mode, the median, the quartiles, the interquartile range, and
 
 **Only tested:**
 - Reading the table and sorting its rows, that a valid table is accepted, telling a gap from a class that was left out, and that a missing count is found whenever there's just one answer.
+- That the same lines give the same sheet, whichever endings they have.
 - Reading `places` and the questions, and which of them are refused.
 - What a refusal says: which classes it names, the `gap` line that it offers, and that it suggests the nearest count, with a median that you can enter as it's written.
 - That `--out` doesn't overwrite the table.

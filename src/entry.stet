@@ -26,9 +26,17 @@ pub data Entry {
 const separators = ascii_set(" \t,;:|")
 const dashes: List<Text> = ["to", "–", "—"]
 
+// What ends a line, apart from LF. CR LF has to come before CR, since it's one ending.
+const line_endings: List<Text> = ["\r\n", "\r", "\u{b}", "\u{c}", "\u{85}", "\u{2028}", "\u{2029}"]
+
+fn with_line_feeds(take text: Text) -> Text {
+  for ending in line_endings { text = text.replace(ending, "\n") }
+  text
+}
+
 pub fn parse(text: Str) -> Entry {
   var entry = Entry {}
-  for index, written in text.trim_prefix("\u{feff}").lines() {
+  for index, written in with_line_feeds(text.trim_prefix("\u{feff}")).lines() {
     line = unicode.trim(written)
     if line.is_empty() or line.starts_with("#") { continue }
 
