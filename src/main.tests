@@ -113,6 +113,27 @@ test "a table without the gap that's given is refused" with scenarios {
   })
 }
 
+test "a mistyped or repeated row is named where the gaps change" with scenarios {
+  with_tool(() => {
+    (input, gaps) = each(
+      (
+        "10-19 2\n20-29 3\n30-39 4\n40-50 1\n50-59 2\n",
+        "1 between 30–39 and 40–50, but 0 between 40–50 and 50–59",
+      ),
+      ("0 4\n1 7\n2 9\n3 5\n3 5\n4 1\n", "1 between 2 and 3, but 0 between 3 and 3"),
+      (
+        "30-39 4\n10-20 2\n40-49 2\n20-29 3\n",
+        "0 between 10–20 and 20–29, but 1 between 20–29 and 30–39",
+      ),
+    )
+    expect run_command(totals, input: input) == CommandResult {
+      exit_code: 1,
+      stderr: "ogive: line 4: the gaps differ: {gaps}. Check the limits, or if a class was left "
+        + "out, add it with a count of 0\n",
+    }
+  })
+}
+
 test "a gap that only the guess refuses is named in a line to add" with scenarios {
   with_tool(() => {
     input = each("1.40-1.54 3\n1.60-1.64 5\n", "1.50-1.54 3\n1.60-1.74 5\n")
