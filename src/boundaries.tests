@@ -1,5 +1,5 @@
 import ./entry
-import ./lessons { Lesson }
+import ./lessons { Lesson, Precision }
 import ./samples { number }
 
 // Takes classes with spaces between them, and returns their boundaries or the refusal.
@@ -93,6 +93,62 @@ test "a gap is suggested just when the table is refused without it and accepted 
   would_help = unaided.starts_with("line") and not repaired(classes, setting).starts_with("line")
   expect unaided.cut_text("add the line ").1 == if would_help { setting } else { none }
 }
+
+// Classes in rising order, each `width` units across, with these gaps between them.
+data Spaced { width: Units, gaps: List<Units>, precision: Precision }
+
+type Units = Int where 0 <= it <= 12
+
+fn Spaced.written(self, units: Int) -> Text {
+  exact(whole(units * @precision.top).over(whole(@precision.bottom)))
+}
+
+fn Spaced.class(self, index: Int) -> Text {
+  lower = index * @width + @gaps[..index].sum()
+  if @width == 0 { @written(lower) } else { "{@written(lower)}–{@written(lower + @width)}" }
+}
+
+fn Spaced.classes(self) -> List<Text> { List.filled_by(@gaps.size + 1, i => @class(i)) }
+
+fn Spaced.gap_named(self, index: Int) -> Text {
+  "{@written(@gaps[index])} between {@class(index)} and {@class(index + 1)}"
+}
+
+test "if just one gap differs from the rest, the two classes beside it are named" (
+  width: Units,
+  precision: Precision,
+  usual: Units,
+  odd: Units,
+) {
+  if odd == usual { return }
+
+  size = each(2..=5)
+  for at in 0..size {
+    spaced = Spaced {
+      width,
+      precision,
+      gaps: List.filled_by(size, i => if i == at { odd } else { usual }),
+    }
+
+    expect repaired(spaced.classes().join(" ")).contains(spaced.gap_named(at))
+    expect repaired(spaced.classes().reversed().join(" ")).contains(spaced.gap_named(at))
+  }
+}
+
+test "the lowest class whose two gaps differ is named, and only if there is one" (spaced: Spaced) {
+  found = repaired(spaced.classes().join(" "))
+  if spaced.gaps.find_where(gap => gap != spaced.gaps[0]) is some(class) {
+    expect found.starts_with(
+      "line {class + 1}: the gaps differ: {spaced.gap_named(class - 1)}, but "
+        + "{spaced.gap_named(class)}. "
+    )
+  } else {
+    expect not found.contains("differ")
+  }
+}
+
+// An overlap comes first, even if it's further on.
+expect repaired("0-9 10-20 20-29 25-39") == "line 4: 25–39 overlaps 20–29"
 
 // With a gap that's given, nothing is guessed.
 expect repaired("10 20 30", "gap: 10") == "5 15 25 35"
