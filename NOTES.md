@@ -19,10 +19,11 @@
 12. A result is rounded once, from its exact value. Nothing is worked out or drawn from a rounded number.
 13. A result has the same digits on its graph as in the working.
 14. The same lines give the same sheet, whichever endings they have.
+15. With no `gap` line, if just one gap differs from the rest, the refusal names the two classes beside it.
 
 ## Other rules
 - Classes that overlap are refused, as are a class with no width, an open class such as "60+", and a table whose counts are all 0.
-- Unequal gaps are refused, as in 10-19, 20-29, 40-49, and no class is invented.
+- Unequal gaps are refused, as in 10-19, 20-29, 40-49, and no class is invented. Without a `gap`, neither gap is taken to be the right one: the refusal names the lowest class whose gaps below and above differ, with its line and both gaps. An overlap anywhere is reported first.
 - A `gap` that's negative, unreadable or given twice is refused, with its line.
 - With a `gap`, nothing is guessed, however narrow the classes are. A refusal names the first two classes whose gap isn't mine, their gap and mine. If those two overlap, it says that instead.
 - Without a `gap`, a gap above 1 is repaired only if it's narrower than the classes beside it. So 100-190, 200-290 is repaired, and 0-10, 20-30 is refused. A gap of 1 or less is repaired unless it's wider than a class beside it that has more than one value. So 3-3.5, 4-4.5 is repaired, and 1.50-1.54, 1.60-1.64 is refused.

@@ -122,25 +122,54 @@ fn guess_gap(rows: [Row]) -> Fraction {
 
   if rows.size == 1 { return whole(0) }
 
-  gaps = List.filled_by(rows.size - 1, i => rows[i + 1].lower.minus(rows[i].upper))
-  for i, gap in gaps {
-    if gap.is_negative() { fail overlap(rows[i], rows[i + 1]) }
-  }
-
-  smallest = fraction.smallest(gaps)
-  for i, gap in gaps {
-    if gap != smallest or is_hole(gap, rows[i], rows[i + 1]) {
-      are_equal = gaps.all(other => other == gap)
-      hint = if are_equal { ". If no class is missing, add the line gap: {exact(gap)}" } else { "" }
+  gap = common_gap(rows)
+  for i in 1..rows.size {
+    if is_hole(gap, rows[i - 1], rows[i]) {
       fail at_line(
-        rows[i + 1].line_number,
-        "the gap of {exact(gap)} between {rows[i].label()} and {rows[i + 1].label()} can't be "
-          + "repaired. Check the limits, or if a class was left out, add it with a count of 0{hint}",
+        rows[i].line_number,
+        "the gap of {gap_text(gap, rows[i - 1], rows[i])} can't be repaired. {advice}. If no class "
+          + "is missing, add the line gap: {exact(gap)}",
       )
     }
   }
 
-  smallest
+  gap
+}
+
+// If the gaps differ, there's no telling which is the slip, so the refusal gives both.
+fn common_gap(rows: [Row]) -> Fraction {
+  require rows.size > 1
+  claim if succeeds { is_gap_of(result, rows, none) }
+
+  gaps = List.filled_by(rows.size - 1, i => rows[i + 1].lower.minus(rows[i].upper))
+  for i, gap in gaps {
+    invariant i == 0 or gaps[0].top() >= 0
+
+    if gap.is_negative() { fail overlap(rows[i], rows[i + 1]) }
+  }
+
+  first = gaps[0]
+  for i, gap in gaps {
+    invariant every j in 1..i + 1 {
+      exactly(first).equals(exactly(rows[j].lower).minus(exactly(rows[j - 1].upper)))
+    }
+
+    if gap != first {
+      fail at_line(
+        rows[i].line_number,
+        "the gaps differ: {gap_text(first, rows[i - 1], rows[i])}, but "
+          + "{gap_text(gap, rows[i], rows[i + 1])}. {advice}",
+      )
+    }
+  }
+
+  first
+}
+
+const advice = "Check the limits, or if a class was left out, add it with a count of 0"
+
+fn gap_text(gap: Fraction, before: Row, after: Row) -> Text {
+  "{exact(gap)} between {before.label()} and {after.label()}"
 }
 
 fn overlap(before: Row, after: Row) -> Refusal {

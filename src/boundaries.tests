@@ -23,8 +23,13 @@ expect repaired("0-10 5-15") == "line 2: 5–15 overlaps 0–10"
 expect repaired("0-10 0-10") == "line 2: 0–10 overlaps 0–10"
 expect repaired("0-10 10 10-20") == "line 2: the class 10 has no width"
 expect repaired("7") == "line 1: the class 7 has no width"
-expect repaired("0-9 20-29 30-39").starts_with("line 2: the gap of 11 between 0–9 and 20–29 can't")
-expect repaired("0-10 10-20 21-30").starts_with("line 3: the gap of 1 between 10–20 and 21–30")
+
+expect repaired("0-9 20-29 30-39")
+  .starts_with("line 2: the gaps differ: 11 between 0–9 and 20–29, but 1 between 20–29 and 30–39")
+
+expect repaired("0-10 10-20 21-30")
+  .starts_with("line 2: the gaps differ: 0 between 0–10 and 10–20, but 1 between 10–20 and 21–30")
+
 expect repaired("0-10 20-30").starts_with("line 2: the gap of 10 between 0–10 and 20–30 can't")
 expect repaired("1.50-1.54 1.60-1.64").starts_with("line 2: the gap of 0.06 between 1.5–1.54 and")
 
@@ -78,7 +83,7 @@ expect repaired("10 20 30")
   == "line 2: the gap of 10 between 10 and 20 can't be repaired. Check the limits, or if a class "
     + "was left out, add it with a count of 0. If no class is missing, add the line gap: 10"
 
-// No setting would help with unequal gaps, even if it's the guess that refuses the first of them.
+// No setting would help with unequal gaps, even if the first of them looks like a missing class.
 expect repaired(each("10 20 40", "10 30 40", "0-9 10-19 30-39")).ends_with("with a count of 0")
 
 test "a gap is suggested just when the table is refused without it and accepted with it" {
