@@ -7,7 +7,7 @@ import ./numerals { Places }
 import ./problem
 import ./pupil { holds }
 import ./quizzes { Quiz }
-import ./ruler { Ruler, passes, touches }
+import ./ruler { Ruler, Trace, passes, touches }
 import ./samples { number }
 
 fn graphs_for(text: Str) -> List<Ruler> {
@@ -126,6 +126,33 @@ test "constructions that coincide leave gaps for each other's dashes" {
   drawn = graphs_for("0-10 4\nask: below 5\nask: between 2 and 5\nask: above 5")[0]
   expect drawn.attributes(each("riser", "level"), "stroke-dasharray")
     == ["1.6 1", "1.6 1", "1.6 3.6", "1.6 6.2"]
+}
+
+// Returns the colour that's seen at every tenth of a millimetre along a construction's line,
+// starting from its axis.
+fn seen_along(drawn: Ruler, line: Trace) -> List<Text> {
+  painted = drawn.traces(["rising", "axes", "level", "drop", "riser"])
+  start = Spot { x: min(line.from.x, line.to.x), y: max(line.from.y, line.to.y) }
+  tenths = (10.0 * line.length()).floor().to_int() else panic("a length is finite")
+  List.filled_by(tenths, i => {
+    far = (F64(i) + 0.5) / 10.0
+    spot = if line.from.y == line.to.y {
+      Spot { ..start, x: start.x + far }
+    } else {
+      Spot { ..start, y: start.y - far }
+    }
+
+    painted.last_where(trace => trace.paints(spot))?.color else "white"
+  })
+}
+
+test "two questions that go across at one height both show there" {
+  drawn = graphs_for("0-10 5\n10-30 0\n30-40 15\nask: below 12\nask: below 25")[0]
+  levels = drawn.traces(["level"])
+  seen = seen_along(drawn, levels[0])
+  for level in levels {
+    expect seen.count(color => color == level.color) > seen.size / 4
+  }
 }
 
 fn are_apart(a: [Spot], b: [Spot]) -> Bool {

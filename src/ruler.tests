@@ -117,6 +117,38 @@ fn points(element: Str) -> List<Spot> {
   })
 }
 
+// A straight piece of a line. If it's dashed, `dashes` has the lengths of a dash and a gap.
+pub data Trace { from: Spot, to: Spot, color: Text, width: F64, dashes: List<F64> }
+
+// The straight pieces of the lines that have one of these roles, in the order that they're painted.
+pub fn Ruler.traces(self, roles: [Str]) -> List<Trace> {
+  @svg.lines().filter(line => roles.any(role => line.contains(" class=\"{role}\""))).flat_map(line => {
+    spots = points(line)
+    List.filled_by(spots.size - 1, i => Trace {
+      from: spots[i],
+      to: spots[i + 1],
+      color: between(line, " stroke=\"", "\""),
+      width: float(between(line, " stroke-width=\"", "\"")),
+      dashes: between(line, " stroke-dasharray=\"", "\"").words().filter_map(word => word.to_float()),
+    })
+  })
+}
+
+pub fn Trace.length(self) -> F64 { (@to.x - @from.x).hypot(@to.y - @from.y) }
+
+pub fn Trace.paints(self, spot: Spot) -> Bool {
+  length = @length()
+  if length == 0.0 { return false }
+
+  (dx, dy) = ((@to.x - @from.x) / length, (@to.y - @from.y) / length)
+  along = (spot.x - @from.x) * dx + (spot.y - @from.y) * dy
+  aside = (spot.x - @from.x) * dy - (spot.y - @from.y) * dx
+  if aside.abs() > @width / 2.0 or not (0.0 <= along <= length) { return false }
+
+  [dash, gap] = @dashes else return true
+  along - (along / (dash + gap)).floor() * (dash + gap) <= dash
+}
+
 // The same, as they'd be read from the axes.
 pub fn Ruler.values(self, role: Str) -> List<List<Spot>> {
   origin = @spots("axes")[0][1]
