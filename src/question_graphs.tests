@@ -129,14 +129,20 @@ test "constructions that coincide leave gaps for each other's dashes" {
 }
 
 // Returns the colour that's seen at every tenth of a millimetre along a construction's line,
-// starting from its axis.
+// starting from its axis. The constructions that only cross it are left out.
 fn seen_along(drawn: Ruler, line: Trace) -> List<Text> {
-  painted = drawn.traces(["rising", "axes", "level", "drop", "riser"])
+  is_level = line.from.y == line.to.y
+  painted = if is_level {
+    drawn.traces(["rising", "axes", "level"])
+  } else {
+    drawn.traces(["rising", "axes", "drop", "riser"])
+  }
+
   start = Spot { x: min(line.from.x, line.to.x), y: max(line.from.y, line.to.y) }
   tenths = (10.0 * line.length()).floor().to_int() else panic("a length is finite")
   List.filled_by(tenths, i => {
     far = (F64(i) + 0.5) / 10.0
-    spot = if line.from.y == line.to.y {
+    spot = if is_level {
       Spot { ..start, x: start.x + far }
     } else {
       Spot { ..start, y: start.y - far }
@@ -153,6 +159,46 @@ test "two questions that go across at one height both show there" {
   for level in levels {
     expect seen.count(color => color == level.color) > seen.size / 4
   }
+}
+
+// Each line has to show a whole dash within 8 mm of its axis, and then in every 16 mm, where it
+// still has to look dashed.
+fn expect_every_line_seen(drawn: Ruler) {
+  for line in drawn.traces(["level", "drop", "riser"]) {
+    seen = seen_along(drawn, line)
+    if seen.size >= 80 { expect seen[..80].count(color => color == line.color) >= 15 }
+    for end in 160..=seen.size by 20 {
+      expect 15 <= seen[end - 160..end].count(color => color == line.color) <= 110
+    }
+  }
+}
+
+test "every construction can be seen all along both of its lines" (quiz: Quiz) {
+  for drawn in graphs_for(quiz.text()) { expect_every_line_seen(drawn) }
+}
+
+// These are on or beside the level part of a curve, its steep part and its axes.
+const close_values: List<Text> = ["0.01", "3", "10", "12", "12.05", "12.1", "25", "30", "30.01"]
+const close_percents: List<Text> = ["0.1", "25", "25.2", "25.4", "50", "75"]
+
+type CloseAsk = percentile(u8) | below(u8) | between(u8, u8)
+
+fn CloseAsk.line(self) -> Text {
+  last = close_values.size - 1
+  match self {
+    :percentile(pick) => "ask: percentile {close_percents[Int(pick) % close_percents.size]}"
+    :below(pick) => "ask: below {close_values[Int(pick) % close_values.size]}"
+    :between(pick, more) => {
+      low = Int(pick) % last
+      "ask: between {close_values[low]} and {close_values[low + 1 + Int(more) % (last - low)]}"
+    }
+  }
+}
+
+test "and so can those that share a line, or part of one, or nearly do" (asks: [CloseAsk; 3]) {
+  counts = each((250, 0), (250, 4), (0, 0))
+  rows = "0-10 {counts.0}\n10-30 {counts.1}\n30-30.01 500\n30.01-40 250\n"
+  expect_every_line_seen(graphs_for(rows + asks.map(ask => ask.line()).join("\n"))[0])
 }
 
 fn are_apart(a: [Spot], b: [Spot]) -> Bool {
