@@ -51,7 +51,7 @@
 - A bad question is reported before any trouble with the median or a missing count, so that rule 8 holds.
 - With no `ask:` line there's no `questions` section, and `--only questions` is refused, even beside another `--only`, saying how to ask.
 - The questions' working has one step for the method, then one for each question. A value on a boundary just takes its running total. A percentage that's a fraction is bracketed, as in "the top (100/3)%".
-- The questions are drawn on the rising curve alone, on the same scale as in `curves`, three to a graph. Each has its own colour there, and its step is beside that graph in the same colour. A question that's asked twice is answered and labelled twice. Where constructions coincide, the later ones leave out dashes, so that each colour shows.
+- The questions are drawn on the rising curve alone, on the same scale as in `curves`, three to a graph. Each has its own colour there, and its step is beside that graph in the same colour. A question that's asked twice is answered and labelled twice. Where questions share a line, or part of one, or lie closer than its thickness, the later ones leave out dashes along that line, so that each colour shows. One that's under 8 mm long may not have room for them all. A line that runs along an axis is drawn over it.
 - A percentile is drawn across and down, and a count up and across, with an arrow where it lands. Its value is written under the graph, and its height to the left of it, which for `above` and `between` is the count below. No label there covers another, a line or a point.
 - A crowded sheet, such as one with many tied modes, or long fractions or many places in its questions, may be wider than A4.
 - `--out` never overwrites a file that holds exactly the table that was read, whether that came from FILE or from standard input. It's also left alone if the table is refused.

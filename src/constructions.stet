@@ -24,9 +24,15 @@ pub fn margin_for(all: [Construction]) -> F64 {
 }
 
 // Draws all of a graph's constructions, whose corners have to be on a curve that never falls.
-pub fn Paper.construct(edit self, all: [Construction]) {
-  for i, each in all {
-    @draw_construction(each, all[..i].count(earlier => earlier.corner == each.corner))
+fn Paper.construct(edit self, all: [Construction]) {
+  var levels = List<Track>(), uprights = List<Track>()
+  for each in all {
+    corner = @spot(each.corner)
+    level = track_over(levels, corner.y, each.ink)
+    upright = track_over(uprights, corner.x, each.ink)
+    @draw_construction(each, level, upright)
+    levels.push(level)
+    uprights.push(upright)
   }
 
   // From left to right is then also from the bottom to the top.
@@ -37,25 +43,29 @@ pub fn Paper.construct(edit self, all: [Construction]) {
   @write_heights(rising.reversed())
 }
 
-// It leaves out a dash for each of the constructions that are `beneath` it, so that they still
-// show.
-fn Paper.draw_construction(edit self, construction: Construction, beneath: Size) {
+// One of a construction's two lines, which leaves an axis `at` this place on the paper.
+data Track { at: F64, ink: Ink, skipped_dashes: Size }
+
+// A line leaves out more dashes than any in another ink that it overlaps, so that they still show.
+fn track_over(earlier: [Track], at: F64, ink: Ink) -> Track {
+  beneath = earlier.filter(track => track.ink != ink and (track.at - at).abs() < dash_width)
+  Track { at, ink, skipped_dashes: beneath.map(track => track.skipped_dashes + 1).max() else 0 }
+}
+
+// Both lines start at their axes, whichever way they're read. That keeps the dashes of overlapping
+// lines in step, so one can't fall across the gaps that another has left.
+fn Paper.draw_construction(edit self, construction: Construction, level: Track, upright: Track) {
   Construction { corner, direction, ink, .. } = construction
   side = Point { x: @across.scale.start, y: corner.y }
   foot = Point { x: corner.x, y: whole(0) }
-  match direction {
-    :across_and_down => {
-      @join([side, corner], dashed("level", ink, beneath))
-      @join([corner, foot], dashed("drop", ink, beneath))
-      @drawing.shape("arrow", arrow_down(@spot(foot)), ink.color)
-    }
-    :up_and_across => {
-      @join([foot, corner], dashed("riser", ink, beneath))
-      @join([corner, side], dashed("level", ink, beneath))
-      @drawing.shape("arrow", arrow_left(@spot(side)), ink.color)
-    }
+  (role, arrow) = match direction {
+    :across_and_down => ("drop", arrow_down(@spot(foot)))
+    :up_and_across => ("riser", arrow_left(@spot(side)))
   }
 
+  @join([side, corner], dashed("level", ink, level.skipped_dashes))
+  @join([foot, corner], dashed(role, ink, upright.skipped_dashes))
+  @drawing.shape("arrow", arrow, ink.color)
   @dot(corner, 0.9, ink.color)
 }
 

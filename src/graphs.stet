@@ -138,9 +138,8 @@ pub fn questions_of(
 
     var sheet = Paper(across, up, paper.margin_for(constructions))
     plot(edit sheet, "rising", data.rising_curve(), blue)
-    sheet.construct(constructions)
     sheet.add_key("rising (less than)", blue)
-    sheet.finish()
+    sheet.finish(constructions)
   })
 }
 

@@ -12,6 +12,7 @@ import ./typeset
 const square = 10.0  // millimetres
 const caption_height = 7.0
 const clearance = 0.3  // between a label and whatever is plotted
+const dash_width = 0.4
 const number_font = Font { size: 3.0 }
 const tag_font = Font { size: 3.3, is_bold: true }
 
@@ -118,7 +119,7 @@ pub fn Paper.dot(edit self, point: Point, radius: F64, color: Str) {
 }
 
 pub fn dashed(role: Str, ink: Ink, skipped_dashes: Size = 0) -> Pen {
-  Pen { role, color: ink.color, width: 0.4, is_dashed: true, skipped_dashes }
+  Pen { role, color: ink.color, width: dash_width, is_dashed: true, skipped_dashes }
 }
 
 // Draws a dashed line from `point` down to the axis, and writes `text` under where it lands. These
@@ -173,11 +174,13 @@ pub fn Paper.label(edit self, role: Str, at: Spot, text: Str, font: Font, anchor
 // Adds a line to the key under the graph.
 pub fn Paper.add_key(edit self, name: Str, color: Str) { @keys.push((name, color)) }
 
-// Adds the axes and their lettering, over whatever has been plotted.
-pub fn Paper.finish(take self) -> Drawing {
+// Adds the axes and their lettering, over whatever has been plotted. The constructions go over the
+// axes, since one may run along them.
+pub fn Paper.finish(take self, constructions: [Construction] = []) -> Drawing {
   far = @far_corner()
   corner = [Spot { x: @origin.x, y: far.y }, @origin, Spot { x: far.x, y: @origin.y }]
   @drawing.line(corner, Pen { role: "axes", color: Ink.plain.color, width: 0.4 })
+  @construct(constructions)
   @write_tags(@tags, avoids_numbers: false)
   @write_numbers()
 

@@ -92,6 +92,15 @@ test "each number is at a centimetre line, and they go up as the caption says" (
   for i, tick in ticks[across.size..] { expect centimetres(origin.y - tick[0].y) == i }
 }
 
+// Counts a question's line, those that overlap it, and those that overlap them.
+fn overlapping(drawn: Ruler, role: Str, index: Int) -> Int {
+  alike = if role == "level" { drawn.traces([role]) } else { drawn.traces(["drop", "riser"]) }
+  starts = alike.map(line => line.from.x + line.from.y)
+  own = drawn.traces([role])[index].from
+  near = starts.filter(start => (start - (own.x + own.y)).abs() < 0.401)
+  starts.count(start => near.any(other => (start - other).abs() < 0.401))
+}
+
 test "the constructions are dashed and on the grid, and the graph's own lines are solid" (
   lesson: Lesson,
   graph: Graph,
@@ -100,10 +109,8 @@ test "the constructions are dashed and on the grid, and the graph's own lines ar
   for role in ["diagonal", "level", "drop", "riser"] {
     expect drawn.is_on_grid(role) and drawn.lengths(role, "stroke-width").all(width => width > 0.0)
     for i, pattern in drawn.attributes(role, "stroke-dasharray") {
-      // Questions that turn at the same point share their dashes out.
-      line = drawn.spots(role)[i]
-      turns = drawn.spots("drop").map(drop => drop[0]) + drawn.spots("riser").map(riser => riser[1])
-      sharing = if graph is :questions { turns.count(turn => line.has(turn)) } else { 1 }
+      // Questions whose lines overlap share their dashes out.
+      sharing = if graph is :questions { overlapping(drawn, role, i) } else { 1 }
       expect pattern.words().filter_map(word => word.to_float()) is [dash, gap]
         and 0.5 <= dash <= 3.0
         and 0.5 <= gap <= 3.0 * F64(sharing)

@@ -52,18 +52,18 @@ test "a construction goes from one axis to the curve, and on to an arrow at the 
     expect drawn.spots("level").size == wanted.size and drawn.spots("arrow").size == wanted.size
     for i, each in wanted {
       level = drawn.spots("level")[i]
-      end = if each.is_count { 0 } else { 1 }
-      corner = level[end]
-      expect drawn.is_at(drawn.values("level")[i][end], each.corner.x, each.corner.y)
+      corner = level[1]
+      expect drawn.is_at(drawn.values("level")[i][1], each.corner.x, each.corner.y)
       expect passes(drawn.spots("rising")[0], corner) and drawn.dots().has(corner)
 
       (side, foot) = (Spot { x: origin.x, y: corner.y }, Spot { x: corner.x, y: origin.y })
       arrow = drawn.spots("arrow")[i]
+      expect level == [side, corner]
       if each.is_count {
-        expect risers.pop() == [foot, corner] and level == [corner, side]
+        expect risers.pop() == [foot, corner]
         expect arrow[0] == side and arrow[1..].all(barb => barb.x > side.x + 1.0)
       } else {
-        expect level == [side, corner] and drops.pop() == [corner, foot]
+        expect drops.pop() == [foot, corner]
         expect arrow[0] == foot and arrow[1..].all(barb => barb.y < foot.y - 1.0)
       }
     }
@@ -86,7 +86,7 @@ test "both ends lead to their own numbers, in an ink that only their question ha
         expect (inks[i] == inks[j]) == (each.question == other.question)
       }
 
-      corner = drawn.spots("level")[i][if each.is_count { 0 } else { 1 }]
+      corner = drawn.spots("level")[i][1]
       expect drawn.attributes(if each.is_count { "riser" } else { "drop" }, "stroke").has(inks[i])
       expect List.filled_by(wanted.size, k => k).any(k => {
         leader = drawn.spots("leader")[k]

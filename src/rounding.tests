@@ -95,15 +95,12 @@ test "nothing is drawn from a rounded number" (quiz: Quiz, places: Places) {
 // These graphs move sideways with the width of their labels, so they're read from their axes.
 test "nor is a question's construction" (quiz: Quiz, places: Places) {
   solved = exact_and_rounded(quiz, places).1
-  var corners = List
-    .filled_by(quiz.asks.size, i => i)
-    .flat_map(i => quiz.points(i).map(point => (point, if quiz.count(i) is none { 1 } else { 0 })))
-    .reversed()
+  var corners = List.filled_by(quiz.asks.size, i => i).flat_map(i => quiz.points(i)).reversed()
   for graph in graphs.questions_of(solved.data, solved.answers, "Mark", places) {
     drawn = Ruler(graph)
     for level in drawn.values("level") {
-      (point, end) = corners.pop() else panic("each level line has a question")
-      expect drawn.is_at(level[end], point.x, point.y)
+      point = corners.pop() else panic("each level line has a question")
+      expect drawn.is_at(level[1], point.x, point.y)
     }
 
     expect ["level", "drop", "riser"].all(role => drawn.is_on_grid(role))

@@ -122,16 +122,20 @@ pub data Trace { from: Spot, to: Spot, color: Text, width: F64, dashes: List<F64
 
 // The straight pieces of the lines that have one of these roles, in the order that they're painted.
 pub fn Ruler.traces(self, roles: [Str]) -> List<Trace> {
-  @svg.lines().filter(line => roles.any(role => line.contains(" class=\"{role}\""))).flat_map(line => {
-    spots = points(line)
-    List.filled_by(spots.size - 1, i => Trace {
-      from: spots[i],
-      to: spots[i + 1],
-      color: between(line, " stroke=\"", "\""),
-      width: float(between(line, " stroke-width=\"", "\"")),
-      dashes: between(line, " stroke-dasharray=\"", "\"").words().filter_map(word => word.to_float()),
+  @svg.lines()
+    .filter(line => roles.any(role => line.contains(" class=\"{role}\"")))
+    .flat_map(line => {
+      spots = points(line)
+      List.filled_by(spots.size - 1, i => Trace {
+        from: spots[i],
+        to: spots[i + 1],
+        color: between(line, " stroke=\"", "\""),
+        width: float(between(line, " stroke-width=\"", "\"")),
+        dashes: between(line, " stroke-dasharray=\"", "\"")
+          .words()
+          .filter_map(word => word.to_float()),
+      })
     })
-  })
 }
 
 pub fn Trace.length(self) -> F64 { (@to.x - @from.x).hypot(@to.y - @from.y) }
