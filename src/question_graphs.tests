@@ -7,7 +7,7 @@ import ./numerals { Places }
 import ./problem
 import ./pupil { holds }
 import ./quizzes { Quiz }
-import ./ruler { Ruler, Trace, passes, touches }
+import ./ruler { Ruler, Trace, are_apart, passes, touches }
 import ./samples { number }
 
 fn graphs_for(text: Str) -> List<Ruler> {
@@ -201,15 +201,11 @@ test "and so can those that share a line, or part of one, or nearly do" (asks: [
   expect_every_line_seen(graphs_for(rows + asks.map(ask => ask.line()).join("\n"))[0])
 }
 
-fn are_apart(a: [Spot], b: [Spot]) -> Bool {
-  a[2].x < b[0].x or b[2].x < a[0].x or a[2].y < b[0].y or b[2].y < a[0].y
-}
-
 fn expect_nothing_covered(drawn: Ruler) {
   plotted = ["rising", "level", "drop", "riser", "arrow", "axes", "tick", "leader", "side-leader"]
   lines = plotted.flat_map(role => drawn.spots(role))
   dots = drawn.dots()
-  boxes = drawn.lettering()
+  boxes = drawn.lettering().map(label => label.box)
   for index, box in boxes {
     expect box[0].x >= 0.0 and box[0].y >= 0.0
     for other in boxes[..index] { expect are_apart(box, other) }

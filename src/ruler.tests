@@ -54,13 +54,9 @@ pub data Mark { role: Text, at: Spot, text: Text }
 pub fn Ruler.marks(self, roles: [Str]) -> List<Mark> {
   var found = List<Mark>(), corners: List<Spot> = [Spot { x: 0.0, y: 0.0 }]
   for line in @svg.lines() {
-    corner = corners[corners.size - 1]
-    if line.starts_with("<g ") {
-      (x, y) = between(line, "translate(", ")").cut(' ')
-      corners.push(Spot { x: corner.x + float(x), y: corner.y + float(y else "") })
-    } else if line == "</g>" {
-      _ = corners.pop()
-    } else if roles.any(role => line.contains(" class=\"{role}\"")) {
+    if follow_groups(edit corners, line) { continue }
+    if roles.any(role => line.contains(" class=\"{role}\"")) {
+      corner = corners[corners.size - 1]
       is_text = line.starts_with("<text")
       at = if is_text { spot_in(line, "x", "y") } else { points(line)[0] }
       found.push(Mark {
@@ -72,6 +68,22 @@ pub fn Ruler.marks(self, roles: [Str]) -> List<Mark> {
   }
 
   found
+}
+
+// Keeps the place on the page of each group that's open. Returns whether the line opens or closes
+// one.
+fn follow_groups(edit corners: List<Spot>, line: Str) -> Bool {
+  if line == "</g>" {
+    _ = corners.pop()
+    return true
+  }
+
+  if not line.starts_with("<g ") { return false }
+
+  corner = corners[corners.size - 1]
+  (x, y) = between(line, "translate(", ")").cut(' ')
+  corners.push(Spot { x: corner.x + float(x), y: corner.y + float(y else "") })
+  true
 }
 
 fn spot_in(element: Str, x: Str, y: Str) -> Spot {
@@ -222,31 +234,38 @@ pub fn touches(a: Spot, b: Spot, corners: [Spot], margin: F64) -> Bool {
   sides.any(side => side <= 0.0) and sides.any(side => side >= 0.0)
 }
 
-// A rectangle around each piece of a graph's lettering, from the top of its capitals to the bottom
-// of its brackets.
-pub fn Ruler.lettering(self) -> List<List<Spot>> {
-  var boxes = List<List<Spot>>(), pivot: Spot? = none
-  for line in @svg.lines() {
-    if line.contains("rotate(-90)") {
-      (x, y) = between(line, "translate(", ")").cut(' ')
-      pivot = Spot { x: float(x), y: float(y else "") }
-    }
+pub fn are_apart(a: [Spot], b: [Spot]) -> Bool {
+  a[2].x < b[0].x or b[2].x < a[0].x or a[2].y < b[0].y or b[2].y < a[0].y
+}
 
+// `box` is a rectangle on the page, from the top of the capitals to the bottom of the brackets.
+pub data Label { role: Text, text: Text, box: List<Spot> }
+
+// All of the lettering, as wide as the program estimates it.
+pub fn Ruler.lettering(self) -> List<Label> { @lettering_by((font, text) => font.width_of(text)) }
+
+pub fn Ruler.lettering_by(self, width_of: fn(Font, Str) -> F64) -> List<Label> {
+  var labels = List<Label>(), corners: List<Spot> = [Spot { x: 0.0, y: 0.0 }], is_upward = false
+  for line in @svg.lines() {
+    if follow_groups(edit corners, line) { is_upward = line.contains("rotate(-90)") }
     if not line.starts_with("<text") { continue }
 
     size = float(between(line, "font-size=\"", "\""))
-    width = Font { size, is_bold: line.contains("\"bold\"") }.width_of(between(line, ">", "<"))
+    text = between(line, ">", "<").replace("&amp;", "&")
+    width = width_of(Font { size, is_bold: line.contains("\"bold\"") }, text)
     anchor = Anchor.from_name(between(line, "text-anchor=\"", "\"")) else panic("no such anchor")
     at = spot_in(line, "x", "y")
     right = at.x + width * anchor.share_after
-    (from, to) =
-      (Spot { x: right - width, y: at.y - 0.8 * size }, Spot { x: right, y: at.y + 0.22 * size })
-    boxes.push(match pivot.take() {
-      some(p) =>
-        rectangle(Spot { x: p.x + from.y, y: p.y - to.x }, Spot { x: p.x + to.y, y: p.y - from.x })
-      none => rectangle(from, to)
-    })
+    (left, top, bottom) = (right - width, at.y - 0.8 * size, at.y + 0.22 * size)
+    Spot { x, y } = corners[corners.size - 1]
+    box = if is_upward {
+      rectangle(Spot { x: x + top, y: y - right }, Spot { x: x + bottom, y: y - left })
+    } else {
+      rectangle(Spot { x: x + left, y: y + top }, Spot { x: x + right, y: y + bottom })
+    }
+
+    labels.push(Label { role: between(line, " class=\"", "\""), text, box })
   }
 
-  boxes
+  labels
 }
