@@ -20,6 +20,7 @@
 13. A result has the same digits on its graph as in the working.
 14. The same lines give the same sheet, whichever endings they have.
 15. With no `gap` line, if just one gap differs from the rest, the refusal names the two classes beside it.
+16. Nothing that's written on the sheet is off the page.
 
 ## Other rules
 - Classes that overlap are refused, as are a class with no width, an open class such as "60+", and a table whose counts are all 0.
@@ -53,5 +54,6 @@
 - The questions' working has one step for the method, then one for each question. A value on a boundary just takes its running total. A percentage that's a fraction is bracketed, as in "the top (100/3)%".
 - The questions are drawn on the rising curve alone, on the same scale as in `curves`, three to a graph. Each has its own colour there, and its step is beside that graph in the same colour. A question that's asked twice is answered and labelled twice. Where questions share a line, or part of one, or lie closer than its thickness, the later ones leave out dashes along that line, so that each colour shows. One that's under 8 mm long may not have room for them all. A line that runs along an axis is drawn over it.
 - A percentile is drawn across and down, and a count up and across, with an arrow where it lands. Its value is written under the graph, and its height to the left of it, which for `above` and `between` is the count below. No label there covers another, a line or a point.
+- The `variable` is written whole under every graph, on as many lines as it takes to stay within the axis, and the `title` is within the width of A4. They're broken at spaces, and a word that's too long for a line is broken between letters, with no hyphen. Lines in scripts other than Latin may be broken early, since their font isn't known.
 - A crowded sheet, such as one with many tied modes, or long fractions or many places in its questions, may be wider than A4.
 - `--out` never overwrites a file that holds exactly the table that was read, whether that came from FILE or from standard input. It's also left alone if the table is refused.

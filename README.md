@@ -89,5 +89,6 @@ It applies to each mode, the median, the quartiles, the interquartile range, and
 - The written working, with its percentages and rounded estimates. The tests work out every printed equation as a pupil would, check every cell of the finished table, and read both back from the sheet.
 - That `places` rounds every result from its exact value, to the same digits on its graph as in the working, and changes no other number and moves no construction. The tests round the exact sheet by long division, and compare.
 - All of the drawing. The tests measure the SVG against the numbers on its axes, and find each bar, curve and construction within 0.002 mm of where it belongs. They also measure the squares against real centimetres and the printed scale, and check that the constructions are dashed and have their working beside them, and that no label covers a line or a point. On the questions' graphs they check too that each construction stays on the grid and leads to its own two numbers, that no label covers another, and that each colour shows where lines are shared. They don't render it, so lettering that overlaps in your font could go unnoticed.
+- That all the lettering is on the page, and that a long `variable` or `title` is whole and covers nothing. The tests use the real widths of some letters from several scripts, and the program's estimate for the rest, so a font with far wider letters could still overrun.
 
 The generated tables for those tests have whole-number, decimal and fractional limits, narrow and wide classes, gaps that are given or guessed, ties, missing counts, and questions that coincide or are on a boundary.

@@ -185,7 +185,7 @@ pub fn Paper.finish(take self, constructions: [Construction] = []) -> Drawing {
   @write_numbers()
 
   var baseline = @drawing.height
-  for line in typeset.wrapped(@across.title, Font {}, @across.length()) {
+  for line in typeset.fitted(@across.title, Font {}, @across.length()) {
     baseline += 4.8
     @drawing.write(
       "axis",

@@ -16,7 +16,7 @@ pub fn svg(solved: Problem, chosen: [Section]) -> Text {
   title = solved.entry.title else "Grouped data"
   title_font = Font { size: 6.5, is_bold: true }
   var page = Drawing()
-  for index, line in typeset.wrapped(title, title_font, page_width - 2.0 * margin) {
+  for index, line in typeset.fitted(title, title_font, page_width - 2.0 * margin) {
     page.write("title", Spot { x: margin, y: margin + 5.0 + 8.0 * F64(index) }, line, title_font)
   }
 
