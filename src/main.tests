@@ -156,6 +156,18 @@ test "a rounded median is refused, and the one that's suggested is accepted" wit
   })
 }
 
+test "a wrong median is refused with the exact one, before its rounded value" with scenarios {
+  with_tool(() => {
+    (rows, given, ending) = each(
+      ("10-20 3\n20-30 3\n30-40 5", "28.3", "85/3 ≈ 28.3, not exactly 28.3"),
+      ("10-20 3\n20-30 3\n30-40 5", "30", "85/3 ≈ 28.3, not 30"),
+      ("0-10 3\n10-20 8\n20-30 2", "15", "14.375 ≈ 14.4, not 15"),
+    )
+    expect run_command(totals, input: "{rows}\nplaces: 1\nmedian: {given}\n")
+      == CommandResult { exit_code: 1, stderr: "ogive: these counts have a median of {ending}\n" }
+  })
+}
+
 const questions = "--text --only questions"
 const spring_marks = "median: 47\n10-29 6\n30-39 10\n40-49 ?\n50-59 11\n60-69 9\n70-89 2\n"
 
