@@ -119,6 +119,26 @@ test "the same median is suggested with places, and is accepted with them" (
   expect "{solved.data.classes[index].count}" == count
 }
 
+// This goes by no message's wording, so it covers any refusal that gives a median.
+test "if a refusal rounds a median, it also has one that's accepted as it's written" (
+  lesson: Lesson,
+  hide: u8?,
+  nudge: i8,
+  places: Places,
+) {
+  median = exact(lesson.quartile(2).plus(lesson.width(0).times(whole(nudge)).over(whole(101))))
+  text = match hide {
+    some(pick) => hiding(lesson, Int(pick) % lesson.size(), "M")
+    none => Lesson { ..lesson, hide: none }.text() + "\nmedian: M"
+  }
+
+  with_places = "{text}\nplaces: {places}"
+  refusal = refusal_of(with_places.replace("M", median))
+  if not refusal.contains("≈") { return }
+
+  expect refusal.words().any(word => refusal_of(with_places.replace("M", word)).is_empty())
+}
+
 // Small counts make halves, empty classes and level curves common.
 test "the same holds for every small table, with a median at every eighth of a class" {
   index = each(0..=2)
