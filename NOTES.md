@@ -1,8 +1,7 @@
 # Notes
 
 ## Open questions about the spec
-- `places` is meant to round the messages too, but a rounded median would be refused if I entered it, against rule 8. So a suggested median keeps its exact value, as in "A count of 5 would give a median of 85/3 ≈ 28.3". Is that what's wanted?
-- Should "these counts have a median of ≈ 28.3, not 30" keep its exact value too? It names no count, so rule 8 isn't taken to cover it, and it's rounded. To see the exact median there, leave out `places`.
+There are none.
 
 ## Rules that must always hold
 1. The arithmetic is exact. A rounded number is only ever shown after "≈".
@@ -41,7 +40,7 @@
 - `places` is written in digits alone, as a count is, so `1.0` and `+1` are refused.
 - `places` leaves alone the numbers that I gave, such as a question's values, or my median where it's quoted or used to find a count. It also leaves what a missing count works out to.
 - A result that falls on a boundary is rounded like any other. A count beside a graph, or a median in a message, has its "≈" too.
-- If the median that I gave is wrong, but rounds to the same number as the table's rounded one, the refusal says "≈ 28.3, not exactly 28.3".
+- If the median that I gave is wrong, and the table's is rounded, the refusal gives its exact value first: "85/3 ≈ 28.3, not 30". If mine rounds to the same number, it ends "not exactly 28.3".
 - Each graph has its own scale, the largest that fits in 16 cm by 13 cm. The axis across is numbered from the first boundary, as in 9.5, 14.5, if that puts more of the other boundaries on ruled lines, even where it then takes a smaller scale to fit.
 - A question refuses the table, with its line, even if `--only` leaves its section out, if:
   - it can't be read, as with `top 25` or `percentile 90%`, when the message lists the five forms;

@@ -60,7 +60,7 @@ It applies to each mode, the median, the quartiles, the interquartile range, and
 - A result that's exact in that many places is written as it is, with no added zeros: `Median = 47`.
 - Any other is just `≈` and exactly that many places: `Q₃ ≈ 58.1` in place of `Q₃ = 1279/22 ≈ 58.14`. A half goes away from zero, so −4.25 gives `≈ −4.3`, and a rounded zero has no minus sign.
 - The numbers inside a sum stay exact, as in `Q₃ − Q₁ = (1279/22) − 36`. So do the heights h, the boundaries, the bars' heights, the plotted points, the axes and the finished table. Nothing is worked out or drawn from a rounded number.
-- A `median` that you give still has to be exact. So a refusal that suggests one for a missing count keeps its exact value, as in `85/3 ≈ 28.3`.
+- A `median` that you give still has to be exact. So a refusal that gives the table's median, or suggests one for a missing count, puts its exact value first, as in `85/3 ≈ 28.3`.
 
 ## How far it can be trusted
 **Proved,** for every table that's accepted and every run that finishes. These proofs are about the arithmetic alone. Reading your rows, settings and questions is only tested, and so is writing or drawing those numbers on the sheet.
@@ -84,7 +84,7 @@ It applies to each mode, the median, the quartiles, the interquartile range, and
 - Reading the table and sorting its rows, that a valid table is accepted, telling a gap from a class that was left out, and that a missing count is found whenever there's just one answer.
 - That the same lines give the same sheet, whichever endings they have.
 - Reading `places` and the questions, and which of them are refused.
-- What a refusal says: which classes it names, the `gap` line that it offers, and that it suggests the nearest count, with a median that you can enter as it's written.
+- What a refusal says: which classes it names, the `gap` line that it offers, that it suggests the nearest count, and that you can enter its median as it's written.
 - That `--out` doesn't overwrite the table.
 - The written working, with its percentages and rounded estimates. The tests work out every printed equation as a pupil would, check every cell of the finished table, and read both back from the sheet.
 - That `places` rounds every result from its exact value, to the same digits on its graph as in the working, and changes no other number and moves no construction. The tests round the exact sheet by long division, and compare.

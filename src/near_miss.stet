@@ -20,12 +20,9 @@ pub fn refuse(boundaries: Boundaries, counts: [Nat?], root: Fraction, places: Pl
   Refusal { message }
 }
 
-// Unlike any other result, this keeps its exact value when it's rounded, since nothing else would
-// be accepted.
 fn median_to_enter(solved: Solved, places: Places?) -> Text {
   median = solved.equation.median
-  written = numerals.result_of(median, places, solved.data.narrowest_width)
-  if written.is_rounded { "{exact(median)} {written.with_sign()}" } else { written.text }
+  numerals.result_of(median, places, solved.data.narrowest_width).to_enter(median)
 }
 
 // Returns the nearest whole number, or none if that's negative. A half goes up, even from −0.5.

@@ -75,6 +75,12 @@ pub fn Numeral.alone(self) -> Text {
   if @is_rounded { @with_sign() } else { @text }
 }
 
+// The result for `value` where it may have to be entered again, as in "47" or "85/3 ≈ 28.3". Only
+// the exact value would be accepted.
+pub fn Numeral.to_enter(self, value: Fraction) -> Text {
+  if @is_rounded { "{exact(value)} {@with_sign()}" } else { @text }
+}
+
 // Writes a result exactly, unless that takes more than `places`.
 pub fn to_places(value: Fraction, places: Places?) -> Numeral {
   claim result.is_rounded

@@ -95,7 +95,7 @@ fn check_median(data: Distribution, given: Fraction, places: Places?) {
     and numerals.parse(written.text) == numerals.parse(to_places(given, places).text)
   denial = if is_close { "not exactly" } else { "not" }
   fail Refusal {
-    message: "these counts have a median of {written.alone()}, {denial} {exact(given)}",
+    message: "these counts have a median of {written.to_enter(actual)}, {denial} {exact(given)}",
   }
 }
 

@@ -49,7 +49,7 @@ expect counts("median: 11; 0-10 4; 10-20 4") == "these counts have a median of 1
 // With `places`, the table's median is rounded, but a boundary isn't, nor the median that was
 // given.
 expect counts("places: 1; median: 12.25; 0-10 4; 10-20 6")
-  == "these counts have a median of ≈ 11.7, not 12.25"
+  == "these counts have a median of 35/3 ≈ 11.7, not 12.25"
 
 expect counts("places: 1; median: 10.01; 0-10 4; 10-20 4")
   == "these counts have a median of 10, not 10.01"
@@ -60,12 +60,12 @@ expect counts("places: 0; median: 19.5; 0-9 4; 10-19 ?; 20-29 4")
 test "a given median has to be exact, however few places there are" {
   given = each("11.7", "11.67")
   expect counts("places: 1; median: {given}; 0-10 4; 10-20 6")
-    == "these counts have a median of ≈ 11.7, not exactly {given}"
+    == "these counts have a median of 35/3 ≈ 11.7, not exactly {given}"
   expect counts("places: 1; median: 35/3; 0-10 4; 10-20 6") == "4 6"
 }
 
 expect counts("places: 1; median: 10; 0-10 400; 10-20 401")
-  == "these counts have a median of ≈ 10.0, not exactly 10"
+  == "these counts have a median of 4015/401 ≈ 10.0, not exactly 10"
 
 // The sample's lines, with one count hidden and a median given.
 fn hiding(sample: Sample, index: Int, median: Fraction) -> Text {
