@@ -72,3 +72,14 @@ grep -qF '>= 50<' long.svg
 echo "ask: below ${long}1" >> long
 expect_refusal long
 grep -q "from 0 to ${long}0\$" err
+
+# A slip in the last of 40,000 rows that end with CR is named, with its line.
+awk 'BEGIN { for (i = 0; i < 39999; i++) printf "%d-%d 1\r", i * 10, i * 10 + 9 }' > slipped
+printf '399989-399999 1\r' >> slipped
+expect_refusal slipped
+grep -qF 'line 39999: the gaps differ: 1 between 399970–399979 and 399980–399989, but 0 ' err
+
+# A name of a million letters is whole under its graph.
+awk 'BEGIN { printf "0-10 1\nvariable: "; for (i = 0; i < 1000000; i++) printf "7" }' > named
+timeout 60 "$PROGRAM" named --only histogram --out named.svg
+test "$(grep 'class="axis"' named.svg | sed 's/<[^>]*>//g' | tr -cd 7 | wc -c)" -eq 1000000
