@@ -8,18 +8,19 @@ const leader_length = 3.5  // of the slanting part, between the axis's numbers a
 
 pub type Direction = across_and_down | up_and_across
 
-// A dashed line that turns at `corner`. `value` and `height` are written at its ends.
-pub data Construction { corner: Point, direction: Direction, value: Text, height: Text, ink: Ink }
-
-// An estimate goes under its fraction, which keeps the margin narrow.
-fn Construction.height_lines(self) -> List<Text> {
-  (fraction, some(estimate)) = @height.cut_text(" ≈ ") else return [@height]
-  [fraction, "≈ {estimate}"]
+// A dashed line that turns at `corner`. `value` and `height` are written at its ends, and
+// `height` may take more than one line.
+pub data Construction {
+  corner: Point,
+  direction: Direction,
+  value: Text,
+  height: List<Text>,
+  ink: Ink,
 }
 
 // The margin that a Paper needs for the heights of these constructions.
 pub fn margin_for(all: [Construction]) -> F64 {
-  widths = all.flat_map(each => each.height_lines()).map(line => height_font.width_of(line))
+  widths = all.flat_map(each => each.height).map(line => height_font.width_of(line))
   widths.max().map(width => width + leader_length) else 0.0
 }
 
@@ -74,7 +75,7 @@ fn Paper.draw_construction(edit self, construction: Construction, level: Track, 
 fn Paper.write_heights(edit self, falling: [Construction]) {
   slots = falling.map(each => Slot {
     at: @spot(each.corner).y,
-    reach: F64(each.height_lines().size) * height_spacing / 2.0 + 0.6,
+    reach: F64(each.height.size) * height_spacing / 2.0 + 0.6,
   })
 
   // They stop short of the numbers under the axis, of which a long one may reach into the margin.
@@ -87,7 +88,7 @@ fn Paper.write_heights(edit self, falling: [Construction]) {
     pen = Pen { role: "side-leader", color: each.ink.color, width: 0.2 }
     @drawing.line(if @has_number_beside(y) { path[1..] } else { path[..] }, pen)
 
-    lines = each.height_lines()
+    lines = each.height
     font = Font { ..height_font, color: each.ink.color }
     first = centres[i] + 1.1 - F64(lines.size - 1) * height_spacing / 2.0
     for row, line in lines {

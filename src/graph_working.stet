@@ -3,7 +3,7 @@ import ./curve { Reading }
 import ./distribution { Distribution, Point }
 import ./fraction { Fraction }
 import ./histogram { Histogram, Mode }
-import ./numerals { Numeral, Places, exact, range, with_estimate }
+import ./numerals { Numeral, Places, exact, range }
 import ./quartiles { Quartile }
 import ./steps { Ink, Line, Step, equals, operand }
 
@@ -55,11 +55,13 @@ fn heights_step(data: Distribution, bars: Histogram) -> Step {
     :prose("The widths differ, so height = count ÷ width. Then each bar's area is its count."),
   ]
   for i, class in data.classes {
+    // A height isn't one of the results that `places` rounds.
     height = bars.bars[i].height
+    written = numerals.result_of(height, places: none, detail: height)
     lines.push(
       equals(
         "{range(class.lower, class.upper)}: height",
-        "{class.count} ÷ {operand(class.width())} = {with_estimate(height, height)}",
+        "{class.count} ÷ {operand(class.width())} {written.with_sign()}",
       )
     )
   }

@@ -61,7 +61,7 @@ test "each printed formula works out to the answer below it" (sample: Sample) {
     for i, line in step.lines {
       if line is :answer(_, value) {
         formula = lines[i].cut('=').1 else panic("an equation comes before each answer")
-        expect evaluate(formula) == number(value.text.cut(' ').0)
+        expect evaluate(formula) == number(value.alone().cut(' ').0)
       }
     }
   }

@@ -155,7 +155,7 @@ fn constructions_for(
         corner: found.reading.point(),
         direction: :across_and_down,
         value: "{symbol(found)} {value_text(data, found.reading.value, places).with_sign()}",
-        height: exact(found.reading.height),
+        height: [exact(found.reading.height)],
         ink,
       },
     ]
@@ -169,7 +169,7 @@ fn upward(reading: Reading, ink: Ink, places: Places?) -> Construction {
     corner: reading.point(),
     direction: :up_and_across,
     value: exact(reading.value),
-    height: count_text(reading.height, places).alone(),
+    height: count_text(reading.height, places).lines(),
     ink,
   }
 }

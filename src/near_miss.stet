@@ -21,8 +21,7 @@ pub fn refuse(boundaries: Boundaries, counts: [Nat?], root: Fraction, places: Pl
 }
 
 fn median_to_enter(solved: Solved, places: Places?) -> Text {
-  median = solved.equation.median
-  numerals.result_of(median, places, solved.data.narrowest_width).to_enter(median)
+  numerals.result_of(solved.equation.median, places, solved.data.narrowest_width).to_enter()
 }
 
 // Returns the nearest whole number, or none if that's negative. A half goes up, even from −0.5.

@@ -25,9 +25,9 @@ fn parse_unsigned(text: Str) -> Fraction? {
 }
 
 // Writes the exact value: as a decimal if that ends, and otherwise as a fraction such as 98/3.
-pub fn exact(value: Fraction) -> Text {
-  decimal(value) else "{signed(value.numerator)}/{value.denominator}"
-}
+pub fn exact(value: Fraction) -> Text { decimal(value) else with_slash(value) }
+
+fn with_slash(value: Fraction) -> Text { "{signed(value.numerator)}/{value.denominator}" }
 
 // Writes the value as a decimal, or returns none if that would never end.
 pub fn decimal(value: Fraction) -> Text? {
@@ -47,59 +47,75 @@ pub fn range(lower: Fraction, upper: Fraction) -> Text {
   "{exact(lower)}{dash}{exact(upper)}"
 }
 
-// Writes the exact value, and after it a rounded one if it's a fraction, as in "98/3 ≈ 32.67".
-pub fn with_estimate(value: Fraction, detail: Fraction) -> Text {
-  decimal(value) else "{exact(value)} ≈ {estimate(value, detail)}"
+// How many decimal places the teacher wants in a result.
+pub type Places = Int where 0 <= it <= 6
+
+// A result as it's written. Each Text is one number, with no "=" or "≈".
+pub type Numeral =
+  | exact(Text)                                // 47, 34.05 or 98/3
+  | estimated(fraction: Text, estimate: Text)  // 98/3 ≈ 32.67
+  | rounded(decimal: Text, from: Fraction)     // ≈ 32.7
+
+// Writes a result exactly, unless that takes more than `places`. Without `places`, a fraction also
+// gets an estimate, if there's a `detail` to say how fine that has to be.
+pub fn result_of(value: Fraction, places: Places?, detail: Fraction?) -> Numeral {
+  claim (result is :rounded(_, _))
+    == (places is some(wanted) and value.top() * big.power(10, wanted) % value.bottom() != 0)
+
+  if places is some(count) and rounded_digits(value, count) is some(digits) {
+    return :rounded(with_point(digits, count), value)
+  }
+
+  if decimal(value) is some(text) { return :exact(text) }
+
+  match detail {
+    some(size) => :estimated(with_slash(value), estimate(value, size))
+    none => :exact(with_slash(value))
+  }
+}
+
+// The result where it has no name, as in "47", "98/3 ≈ 32.67" or "≈ 32.7".
+pub fn Numeral.alone(self) -> Text {
+  match self {
+    :exact(text) => text
+    :estimated(fraction, estimate) => "{fraction} ≈ {estimate}"
+    :rounded(decimal, _) => "≈ {decimal}"
+  }
+}
+
+// What follows the result's name, as in "= 47", "= 98/3 ≈ 32.67" or "≈ 32.7".
+pub fn Numeral.with_sign(self) -> Text {
+  if self is :rounded(_, _) { @alone() } else { "= {@alone()}" }
+}
+
+// The result where there's little room, with any estimate on a line of its own.
+pub fn Numeral.lines(self) -> List<Text> {
+  :estimated(fraction, estimate) = self else return [@alone()]
+  [fraction, "≈ {estimate}"]
+}
+
+// The result where it may have to be entered again, as in "47" or "98/3 ≈ 32.7". Only the exact
+// value would be accepted, so that comes first.
+pub fn Numeral.to_enter(self) -> Text {
+  if self is :rounded(_, value) { "{exact(value)} {@alone()}" } else { @alone() }
+}
+
+// Whether two values come to the same number when they're rounded to `places`.
+pub fn round_alike(a: Fraction, b: Fraction, places: Places) -> Bool {
+  nearest_digits(a, places) == nearest_digits(b, places)
 }
 
 // Rounds the value to two places, or to more if it takes more to show a hundredth of `detail`.
-pub fn estimate(value: Fraction, detail: Fraction) -> Text {
+fn estimate(value: Fraction, detail: Fraction) -> Text {
   require whole(0).is_below(detail)
 
   var places: Size = 2
   while detail.times(power_of_ten(places - 2)).is_below(whole(1)) { places += 1 }
-  with_point(value.times(power_of_ten(places)).rounded(:half_up), places)
+  with_point(nearest_digits(value, places), places)
 }
 
-// How many decimal places the teacher wants in a result.
-pub type Places = Int where 0 <= it <= 6
-
-// A result as it's written. If it's rounded, `text` has none of the exact value.
-pub data Numeral { text: Text, is_rounded: Bool = false }
-
-// What follows the result's name, as in "= 47" or "≈ 58.1".
-pub fn Numeral.with_sign(self) -> Text { "{if @is_rounded { "≈" } else { "=" }} {@text}" }
-
-// The result where it has no name, as in "47" or "≈ 58.1".
-pub fn Numeral.alone(self) -> Text {
-  if @is_rounded { @with_sign() } else { @text }
-}
-
-// The result for `value` where it may have to be entered again, as in "47" or "85/3 ≈ 28.3". Only
-// the exact value would be accepted.
-pub fn Numeral.to_enter(self, value: Fraction) -> Text {
-  if @is_rounded { "{exact(value)} {@with_sign()}" } else { @text }
-}
-
-// Writes a result exactly, unless that takes more than `places`.
-pub fn to_places(value: Fraction, places: Places?) -> Numeral {
-  claim result.is_rounded
-    == (places is some(wanted) and value.top() * big.power(10, wanted) % value.bottom() != 0)
-
-  if places is some(count) and rounded_digits(value, count) is some(digits) {
-    return Numeral { text: with_point(digits, count), is_rounded: true }
-  }
-
-  Numeral { text: exact(value) }
-}
-
-// The same, but without `places` a fraction has its estimate.
-pub fn result_of(value: Fraction, places: Places?, detail: Fraction) -> Numeral {
-  if places is none {
-    Numeral { text: with_estimate(value, detail) }
-  } else {
-    to_places(value, places)
-  }
+fn nearest_digits(value: Fraction, places: Size) -> Integer {
+  value.times(power_of_ten(places)).rounded(:half_up)
 }
 
 // Returns the digits of the rounded value without their point, or none if it needs no rounding.

@@ -12,9 +12,9 @@ expect exact(of(-1, 2)) == "−0.5"
 expect exact(of(1, 1024)) == "0.0009765625"
 expect exact(of(-98, 3)) == "−98/3"
 
-expect with_estimate(of(65, 2), whole(10)) == "32.5"
-expect with_estimate(of(98, 3), whole(10)) == "98/3 ≈ 32.67"
-expect with_estimate(of(-2, 3), of(1, 100)) == "−2/3 ≈ −0.6667"
+expect result_of(of(65, 2), none, whole(10)).alone() == "32.5"
+expect result_of(of(98, 3), none, whole(10)).alone() == "98/3 ≈ 32.67"
+expect result_of(of(-2, 3), none, of(1, 100)).alone() == "−2/3 ≈ −0.6667"
 
 test "what's written reads back as the same number" (top: Int, bottom: u16) {
   value = of(top, Int(bottom) + 1)
@@ -52,12 +52,23 @@ expect written("9.96", 1) == "≈ 10.0"
 expect written("99.5", 0) == "≈ 100"
 expect written("0.449", 1) == "≈ 0.4"
 
-expect to_places(of(98, 3), 1).alone() == "≈ 32.7"
-expect to_places(of(98, 3), none).alone() == "98/3"
+expect result_of(of(98, 3), 1, none).alone() == "≈ 32.7"
+expect result_of(of(98, 3), none, none).alone() == "98/3"
+
+expect result_of(of(98, 3), none, whole(10)).lines() == ["98/3", "≈ 32.67"]
+expect result_of(of(98, 3), 1, whole(10)).lines() == ["≈ 32.7"]
+
+expect result_of(of(98, 3), none, whole(10)).to_enter() == "98/3 ≈ 32.67"
+expect result_of(of(98, 3), 1, whole(10)).to_enter() == "98/3 ≈ 32.7"
+expect result_of(of(65, 2), each(none, 1), whole(10)).to_enter() == "32.5"
+
+expect round_alike(of(85, 3), each(of(283, 10), of(113, 4)), 1)
+expect not round_alike(of(85, 3), of(567, 20), 1)
+expect round_alike(of(-1, 30), of(1, 30), 1)
 
 test "a result is rounded as it is by hand" (top: i32, bottom: u16, places: Places) {
   value = of(top, Int(bottom) + 1)
-  expect to_places(value, places).with_sign() == round_by_hand(value, places)
+  expect result_of(value, places, none).with_sign() == round_by_hand(value, places)
 }
 
 // A generated value is seldom a half, but many of these are.
@@ -65,6 +76,6 @@ test "the same, for every small decimal" {
   places = each(0..=6)
   for top in -1100..=1100 {
     value = of(top, 10.pow(places + 2))
-    expect to_places(value, places).with_sign() == round_by_hand(value, places)
+    expect result_of(value, places, none).with_sign() == round_by_hand(value, places)
   }
 }

@@ -6,7 +6,7 @@ import ./entry { Entry }
 import ./fraction { Fraction }
 import ./missing { Equation, LevelCurve }
 import ./near_miss
-import ./numerals { Places, exact, to_places }
+import ./numerals { Places, exact, result_of }
 import ./quartiles
 import ./questions
 import ./refusal { Refusal, at_line }
@@ -90,17 +90,18 @@ fn check_median(data: Distribution, given: Fraction, places: Places?) {
   if actual == given { return }
 
   // "≈ 28.3, not 28.3" would seem to contradict itself.
-  written = to_places(actual, places)
-  is_close = written.is_rounded
-    and numerals.parse(written.text) == numerals.parse(to_places(given, places).text)
+  written = result_of(actual, places, detail: none)
+  is_close = written is :rounded(_, _)
+    and places is some(count)
+    and numerals.round_alike(actual, given, count)
   denial = if is_close { "not exactly" } else { "not" }
   fail Refusal {
-    message: "these counts have a median of {written.to_enter(actual)}, {denial} {exact(given)}",
+    message: "these counts have a median of {written.to_enter()}, {denial} {exact(given)}",
   }
 }
 
 fn refuse_level(level: LevelCurve, given: Fraction, places: Places?) -> Refusal {
-  median = to_places(level.start, places).alone()
+  median = result_of(level.start, places, detail: none).alone()
   Refusal {
     message: "the missing count works out to {level.count}, but the curve is then level from "
       + "{exact(level.start)} to {exact(given)}, and the median is read at {median}",

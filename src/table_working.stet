@@ -1,7 +1,7 @@
 // The working that finishes the table: its boundaries, its missing count and its totals.
 import ./fraction { Fraction, whole }
 import ./missing { Equation, Linear }
-import ./numerals { Numeral, exact, range }
+import ./numerals { exact, range }
 import ./problem { Problem }
 import ./steps { Line, Step, equals, operand }
 
@@ -63,7 +63,7 @@ fn missing_step(solved: Problem, equation: Equation) -> Step {
   ]
   (slope, difference) = equation.collected()
   if slope != whole(1) { lines.push(equals("{operand(slope)}x", exact(difference))) }
-  lines.push(:answer("x", Numeral { text: "{solved.data.classes[index].count}" }))
+  lines.push(:answer("x", :exact("{solved.data.classes[index].count}")))
   Step { heading: "Find the missing count", ink: :median, lines }
 }
 
@@ -84,7 +84,7 @@ fn totals_step(solved: Problem) -> Step {
         "Running totals from the first class give the count below each upper boundary, and from "
           + "the last class the count above each lower boundary. Both end at {counts}."
       ),
-      :answer("N", Numeral { text: "{solved.data.total}" }),
+      :answer("N", :exact("{solved.data.total}")),
     ],
   }
 }
