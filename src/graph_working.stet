@@ -28,7 +28,7 @@ pub fn value_text(data: Distribution, value: Fraction, places: Places?) -> Numer
   numerals.result_of(value, places, data.narrowest_width)
 }
 
-pub fn histogram_steps(data: Distribution, places: Places? = none) -> List<Step> {
+pub fn histogram_steps(data: Distribution, places: Places?) -> List<Step> {
   bars = Histogram(data)
   modes = bars.modes()
   var all: List<Step> = [heights_step(data, bars)]
@@ -130,7 +130,7 @@ fn plotting(formula: Str, point: Point) -> Line {
   equals(formula, "{exact(point.x)}, so plot ({exact(point.x)}, {exact(point.y)})")
 }
 
-pub fn curve_steps(data: Distribution, places: Places? = none) -> List<Step> {
+pub fn curve_steps(data: Distribution, places: Places?) -> List<Step> {
   readings = Quartile.all.map(quartile => quartiles.read_off(data, quartile))
   var all: List<Step> = [method_step()]
   for i, reading in readings {

@@ -7,7 +7,7 @@ import ./samples { Count, Sample, Width, number, table_of }
 const unequal = "0-10 10; 10-15 15; 15-35 40"
 
 test "the heights and the mode are worked in full" {
-  all = histogram_steps(table_of(unequal))
+  all = histogram_steps(table_of(unequal), none)
   expect all[0].plain_text(1).contains("   10–15: height = 15 ÷ 5 = 3\n")
   expect all[1].plain_text(2).ends_with("""
        a = 3 − 1 = 2
@@ -19,13 +19,16 @@ test "the heights and the mode are worked in full" {
     """)
 }
 
-expect histogram_steps(table_of("0-5 2; 5-10 2"))[1].plain_text(2).contains("there is no mode")
+expect histogram_steps(table_of("0-5 2; 5-10 2"), none)[1]
+  .plain_text(2)
+  .contains("there is no mode")
 
-expect histogram_steps(table_of("0-5 2; 5-10 2; 10-15 1"))[1]
+expect histogram_steps(table_of("0-5 2; 5-10 2; 10-15 1"), none)[1]
   .plain_text(2)
   .contains("one tallest bar, 0–10.")
 
-expect histogram_steps(table_of("0-5 2; 5-10 0; 10-15 2"))[2].heading == "Construct mode 2 of 2"
+expect histogram_steps(table_of("0-5 2; 5-10 0; 10-15 2"), none)[2].heading
+  == "Construct mode 2 of 2"
 
 expect polygon_steps(table_of(unequal))[1]
   .plain_text(2)
@@ -36,7 +39,7 @@ expect polygon_steps(table_of(unequal))[0]
   .contains("(10 + 15) ÷ 2 = 12.5, so plot (12.5, 3)")
 
 test "a quartile is worked in full" {
-  expect curve_steps(table_of(unequal))[1].plain_text(2) == """
+  expect curve_steps(table_of(unequal), none)[1].plain_text(2) == """
     2. Construct the lower quartile
        h = N/4 = 16.25 is reached in 10–15.
        Q₁ = 10 + (16.25 − 10) ÷ 15 × 5
@@ -45,18 +48,22 @@ test "a quartile is worked in full" {
     """
 }
 
-expect curve_steps(table_of("0-5 2; 5-10 0; 10-15 2"))[2].plain_text(3).contains("as far as 10.")
+expect curve_steps(table_of("0-5 2; 5-10 0; 10-15 2"), none)[2]
+  .plain_text(3)
+  .contains("as far as 10.")
 
 test "an estimate has enough places for the narrowest class, or for a low bar" {
-  expect curve_steps(table_of("0-0.01 3; 0.01-5 1"))[1].plain_text(2).contains("1/300 ≈ 0.0033\n")
-  expect histogram_steps(table_of("0-1000 1; 1000-4000 1"))[0]
+  expect curve_steps(table_of("0-0.01 3; 0.01-5 1"), none)[1]
+    .plain_text(2)
+    .contains("1/300 ≈ 0.0033\n")
+  expect histogram_steps(table_of("0-1000 1; 1000-4000 1"), none)[0]
     .plain_text(1)
     .contains("1/3000 ≈ 0.000333\n")
 }
 
 test "each printed formula works out to the answer below it" (sample: Sample) {
   data = sample.data()
-  for step in histogram_steps(data) + curve_steps(data) {
+  for step in histogram_steps(data, none) + curve_steps(data, none) {
     lines = step.plain_text(1).lines().map(line => "{line}")
     for i, line in step.lines {
       if line is :answer(_, value) {
@@ -70,7 +77,7 @@ test "each printed formula works out to the answer below it" (sample: Sample) {
 fn data_of(lesson: Lesson) -> Distribution { problem.solve(lesson.text()).data }
 
 test "the working gives each bar's height" (lesson: Lesson) {
-  step = histogram_steps(data_of(lesson))[0]
+  step = histogram_steps(data_of(lesson), none)[0]
   if not lesson.shows_density() {
     expect lines_of(step)[0].starts_with("Every class is {exact(lesson.width(0))} wide,")
     return
@@ -85,7 +92,7 @@ test "the working gives each bar's height" (lesson: Lesson) {
 }
 
 test "every equation for a mode is true" (lesson: Lesson) {
-  all = histogram_steps(data_of(lesson))
+  all = histogram_steps(data_of(lesson), none)
   peaks = lesson.peaks()
   expect all.size == 1 + max(peaks.size, 1)
   expect lines_of(all[1])[0].contains("no mode") == peaks.is_empty()
@@ -125,7 +132,7 @@ test "every point of the polygon is worked out" (lesson: Lesson) {
 }
 
 test "every equation for a quartile is true" (lesson: Lesson, quartile: Quartile) {
-  all = curve_steps(data_of(lesson))
+  all = curve_steps(data_of(lesson), none)
   quarters = quartile.quarters
   class = lesson.class_of(quarters)
   names: Names = Map.of_pairs([
@@ -158,7 +165,7 @@ fn expect_level_noted(lesson: Lesson, quartile: Quartile) {
     4 * lesson.count_before(i) == quartile.quarters * lesson.total() and lesson.count(i) == 0
   })
 
-  last_line = lines_of(curve_steps(data_of(lesson))[quartile.quarters]).last() else ""
+  last_line = lines_of(curve_steps(data_of(lesson), none)[quartile.quarters]).last() else ""
   expect last_line.cut_text("level as far as ").1
     == level.last().map(i => "{exact(lesson.boundary(i + 1))}. Its first point is taken.")
 }

@@ -42,7 +42,7 @@ fn draw_bar(edit sheet: Paper, bar: Bar, opacity: F64) {
   sheet.drawing.line(corners, Pen { role: "outline", color: blue, width: opacity })
 }
 
-pub fn histogram_of(data: Distribution, variable: Str, places: Places? = none) -> Drawing {
+pub fn histogram_of(data: Distribution, variable: Str, places: Places?) -> Drawing {
   bars = Histogram(data)
   var sheet =
     Paper(across_axis(data, variable, data.first().lower, data.last().upper), height_axis(bars))
@@ -84,7 +84,7 @@ fn curve_axes(data: Distribution, variable: Str) -> (Axis, Axis) {
   )
 }
 
-pub fn curves_of(data: Distribution, variable: Str, places: Places? = none) -> Drawing {
+pub fn curves_of(data: Distribution, variable: Str, places: Places?) -> Drawing {
   (across, up) = curve_axes(data, variable)
   var sheet = Paper(across, up)
   plot(edit sheet, "falling", data.falling_curve(), orange)
@@ -127,7 +127,7 @@ pub fn questions_of(
   data: Distribution,
   all: [Answer],
   variable: Str,
-  places: Places? = none,
+  places: Places?,
 ) -> List<Drawing> {
   (across, up) = curve_axes(data, variable)
   all.chunks(inks.size).map(group => {

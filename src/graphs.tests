@@ -3,11 +3,11 @@ import ./ruler { Ruler, float, passes }
 import ./samples { Sample, table_of }
 
 test "a histogram says its scale, and what its heights are" {
-  drawn = Ruler(histogram_of(table_of("0-10 10; 10-15 15; 15-35 40"), "Minutes"))
+  drawn = Ruler(histogram_of(table_of("0-10 10; 10-15 15; 15-35 40"), "Minutes", none))
   expect drawn.texts("scale") == ["Scale: 1 cm = 5 across, 1 cm = 0.5 up"]
   expect drawn.texts("axis") == ["Minutes", "Frequency density"]
   expect drawn.texts("tag") == ["Mode = 40/3 ≈ 13.33"]
-  expect Ruler(histogram_of(table_of("0-9 1; 10-19 2"), "")).texts("axis")[1] == "Frequency"
+  expect Ruler(histogram_of(table_of("0-9 1; 10-19 2"), "", none)).texts("axis")[1] == "Frequency"
 }
 
 test "the drawn bars stand on their classes, and their areas follow the counts" (lesson: Lesson) {
@@ -126,16 +126,16 @@ test "dots mark the plotted points, and arrows where the constructions land" (le
 }
 
 test "a graph takes up to 16 cm by 13 cm, and no more" {
-  full = Ruler(histogram_of(table_of("0-16 13"), ""))
+  full = Ruler(histogram_of(table_of("0-16 13"), "", none))
   expect full.texts("scale") == ["Scale: 1 cm = 1 across, 1 cm = 1 up"]
-  over = Ruler(histogram_of(table_of("0-17 14"), ""))
+  over = Ruler(histogram_of(table_of("0-17 14"), "", none))
   expect over.texts("scale") == ["Scale: 1 cm = 2 across, 1 cm = 2 up"]
 }
 
 test "values that floats can't tell apart are still drawn in the right places" {
   prefix = "1" + "0".repeat(30)
-  far = Ruler(curves_of(table_of("{prefix}0-{prefix}4 3; {prefix}4-{prefix}8 4"), ""))
-  near = Ruler(curves_of(table_of("0-4 3; 4-8 4"), ""))
+  far = Ruler(curves_of(table_of("{prefix}0-{prefix}4 3; {prefix}4-{prefix}8 4"), "", none))
+  near = Ruler(curves_of(table_of("0-4 3; 4-8 4"), "", none))
   for i in 0..3 {
     far_x = far.spots("drop")[i][0].x - far.spots("axes")[0][0].x
     expect (far_x - (near.spots("drop")[i][0].x - near.spots("axes")[0][0].x)).abs() < 0.002
@@ -143,13 +143,13 @@ test "values that floats can't tell apart are still drawn in the right places" {
 }
 
 test "a height is drawn in the right place when a millimetre stands for many values" {
-  drawn = Ruler(curves_of(Sample { start: 0, classes: List.filled(145, (1, 9)) }.data(), ""))
+  drawn = Ruler(curves_of(Sample { start: 0, classes: List.filled(145, (1, 9)) }.data(), "", none))
   expect drawn.texts("height")[0] == "N/4 = 326.25"
   expect drawn.is_near_up(drawn.values("level")[0][0].y, 326.25)
 }
 
 test "a height's label doesn't cover the falling curve's points" {
-  drawn = Ruler(curves_of(table_of("0-4 14; 4-8 0; 8-12 5; 12-32 0; 32-36 19; 36-48 29"), ""))
+  drawn = Ruler(curves_of(table_of("0-4 14; 4-8 0; 8-12 5; 12-32 0; 32-36 19; 36-48 29"), "", none))
   for patch in drawn.spots("patch") {
     for point in drawn.spots("falling")[0] {
       expect not (patch[0].x < point.x < patch[2].x and patch[0].y < point.y < patch[2].y)

@@ -19,11 +19,7 @@ pub fn count_text(count: Fraction, places: Places?) -> Numeral {
 }
 
 // Returns the steps that go beside each graph. The method is beside the first.
-pub fn steps_by_graph(
-  data: Distribution,
-  all: [Answer],
-  places: Places? = none,
-) -> List<List<Step>> {
+pub fn steps_by_graph(data: Distribution, all: [Answer], places: Places?) -> List<List<Step>> {
   var graphs = List<List<Step>>()
   for group in all.chunks(inks.size) {
     var beside: List<Step> = if graphs.is_empty() { [method_step()] } else { [] }

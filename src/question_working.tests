@@ -5,7 +5,7 @@ import ./quizzes { Quiz }
 // The steps after the method.
 fn worked(text: Str) -> List<Step> {
   solved = problem.solve(text)
-  copy steps_by_graph(solved.data, solved.answers).flat_map(beside => beside)[1..]
+  copy steps_by_graph(solved.data, solved.answers, none).flat_map(beside => beside)[1..]
 }
 
 test "a share that's a fraction is bracketed, and a level curve is remarked on" {
