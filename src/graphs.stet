@@ -2,10 +2,11 @@
 import ./answers { Answer }
 import ./curve { Reading }
 import ./distribution { Distribution, Point }
-import ./drawing { Drawing, Font, Pen, Spot, rectangle }
+import ./drawing { Drawing, Pen, Spot, rectangle }
 import ./fraction { Fraction, whole }
 import ./graph_working { notation, value_text }
 import ./histogram { Bar, Histogram }
+import ./lettering { Font }
 import ./numerals { Places, exact }
 import ./paper { Axis, Construction, Paper, dashed }
 import ./quartiles { Quartile }

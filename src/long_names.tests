@@ -1,5 +1,5 @@
 // Checks that the lettering stays on the page, even the teacher's own words, in any script.
-import ./drawing { Font }
+import ./lettering { Font }
 import ./problem
 import ./quizzes { Quiz }
 import ./ruler { Label, Ruler, are_apart }

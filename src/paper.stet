@@ -2,12 +2,12 @@
 part constructions
 
 import ./distribution { Point }
-import ./drawing { Anchor, Drawing, Font, Pen, Spot, rectangle }
+import ./drawing { Anchor, Drawing, Pen, Spot, rectangle }
 import ./fraction { Fraction, whole }
+import ./lettering { Font }
 import ./numerals { exact }
 import ./scale { Scale, small_squares }
 import ./steps { Ink }
-import ./typeset
 
 const square = 10.0  // millimetres
 const caption_height = 7.0
@@ -185,7 +185,7 @@ pub fn Paper.finish(take self, constructions: [Construction] = []) -> Drawing {
   @write_numbers()
 
   var baseline = @drawing.height
-  for line in typeset.fitted(@across.title, Font {}, @across.length()) {
+  for line in lettering.fitted(@across.title, Font {}, @across.length()) {
     baseline += 4.8
     @drawing.write(
       "axis",

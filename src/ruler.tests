@@ -1,7 +1,8 @@
 // Measures a finished SVG as a pupil would, knowing only the numbers that are printed on its axes.
-import ./drawing { Anchor, Drawing, Font, Spot, rectangle }
+import ./drawing { Anchor, Drawing, Spot, rectangle }
 import ./fraction { Fraction }
 import ./lessons { Lesson }
+import ./lettering { Font }
 import ./problem
 import ./quizzes { short_quiz }
 import ./sections { Section }

@@ -1,6 +1,7 @@
 // Puts the sections on one page, each with its figures on the left and its working on the right.
-import ./drawing { Drawing, Font, Pen, Spot }
+import ./drawing { Drawing, Pen, Spot }
 import ./graphs
+import ./lettering { Font }
 import ./problem { Problem }
 import ./sections { Section }
 import ./table_working
@@ -16,7 +17,7 @@ pub fn svg(solved: Problem, chosen: [Section]) -> Text {
   title = solved.entry.title else "Grouped data"
   title_font = Font { size: 6.5, is_bold: true }
   var page = Drawing()
-  for index, line in typeset.fitted(title, title_font, page_width - 2.0 * margin) {
+  for index, line in lettering.fitted(title, title_font, page_width - 2.0 * margin) {
     page.write("title", Spot { x: margin, y: margin + 5.0 + 8.0 * F64(index) }, line, title_font)
   }
 

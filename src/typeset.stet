@@ -1,6 +1,6 @@
 // Lays out the working and the table on the page.
-import unicode
-import ./drawing { Drawing, Font, Pen, Spot, rectangle }
+import ./drawing { Drawing, Pen, Spot, rectangle }
+import ./lettering { Font, wrapped }
 import ./steps { Ink, Line, Step, Term }
 import ./table_working { Column }
 
@@ -110,51 +110,6 @@ fn set_terms(edit block: Drawing, start: Spot, terms: [Term]) {
 
 fn rule(width: F64) -> Pen { Pen { role: "rule", color: Ink.plain.color, width } }
 
-// Breaks text into lines at its spaces. A long number is left whole, or it would read as two.
-fn wrapped(text: Str, font: Font, width: F64) -> List<Text> {
-  var lines = List<Text>(), line = ""
-  for word in text.words() {
-    if not line.is_empty() and font.width_of("{line} {word}") > width {
-      lines.push(replace(edit line, ""))
-    }
-
-    line.add(if line.is_empty() { "{word}" } else { " {word}" })
-  }
-
-  lines.push(line)
-  lines
-}
-
-// Breaks the teacher's own words into lines that all fit, inside a word if that's what it takes.
-pub fn fitted(text: Str, font: Font, width: F64) -> List<Text> {
-  wrapped(text, font, width).flat_map(line => broken(line, font, width))
-}
-
-// A letter keeps its accents, unless there are so many that they'd fill a line.
-fn broken(text: Str, font: Font, width: F64) -> List<Text> {
-  if font.width_of(text) <= width { return [text] }
-
-  var lines = List<Text>(), line = ""
-  for letter in unicode.graphemes(text) {
-    pieces: List<Text> = if font.width_of(letter) <= width {
-      [letter]
-    } else {
-      letter.char_list().map(c => "{c}")
-    }
-
-    for piece in pieces {
-      if not line.is_empty() and font.width_of("{line}{piece}") > width {
-        lines.push(replace(edit line, ""))
-      }
-
-      line.add(piece)
-    }
-  }
-
-  lines.push(line)
-  lines
-}
-
 // Sets a table whose columns are equally long.
 pub fn table_of(columns: [Column]) -> Drawing {
   strong = Font { is_bold: true }
@@ -198,9 +153,3 @@ pub fn table_of(columns: [Column]) -> Drawing {
 
   grid
 }
-
-expect wrapped("one two three four", body, 20.0) == ["one two", "three four"]
-expect wrapped("unbreakable a", body, 5.0) == ["unbreakable", "a"]
-expect fitted("a unbreakable a", body, 12.0) == ["a", "unbrea", "kable", "a"]
-expect fitted("e\u{301}".repeat(3), body, 7.0) == List.filled(3, "e\u{301}")
-expect fitted("e" + "\u{301}".repeat(3), body, 7.0) == ["e\u{301}\u{301}", "\u{301}"]
