@@ -4,6 +4,9 @@ import ./lettering { Font }
 
 pub data Spot { x: F64, y: F64 }
 
+const dash_length = 1.6
+const dash_gap = 1.0
+
 // `role` becomes the element's class, so that it can be found or restyled. A dashed line leaves
 // out `skipped_dashes` after each one that it draws.
 pub data Pen {
@@ -12,6 +15,13 @@ pub data Pen {
   width: F64,
   is_dashed: Bool = false,
   skipped_dashes: Size = 0,
+}
+
+// Each dash that's left out takes its own gap with it, so the rest stay in step with the dashes of
+// a line beneath. That's how both colours show where two lines overlap.
+fn Pen.dash_pattern(self) -> Text {
+  if not @is_dashed { return "none" }
+  "{dash_length} {short(dash_gap + (dash_length + dash_gap) * F64(@skipped_dashes))}"
 }
 
 // Which part of a text is at its position, and how much of the text is to the right of that.
@@ -33,9 +43,8 @@ pub fn Drawing.reach(edit self, spot: Spot) {
 
 pub fn Drawing.line(edit self, spots: [Spot], pen: Pen) {
   for spot in spots { @reach(spot) }
-  dashes = if pen.is_dashed { "1.6 {short(1.0 + 2.6 * F64(pen.skipped_dashes))}" } else { "none" }
   @parts.push("""
-    <polyline class="{pen.role}" points="{listed(spots)}" fill="none" stroke="{pen.color}" stroke-width="{pen.width}" stroke-dasharray="{dashes}"/>
+    <polyline class="{pen.role}" points="{listed(spots)}" fill="none" stroke="{pen.color}" stroke-width="{pen.width}" stroke-dasharray="{pen.dash_pattern()}"/>
 
     """)
 }
