@@ -73,17 +73,17 @@ fn Paper.draw_construction(edit self, construction: Construction, level: Track, 
 // Writes the heights in the margin, from the top down. A leader starts beyond any of the axis's
 // numbers that's in its way.
 fn Paper.write_heights(edit self, falling: [Construction]) {
-  slots = falling.map(each => Slot {
+  wanted = falling.map(each => Slot {
     at: @spot(each.corner).y,
     reach: F64(each.height.size) * height_spacing / 2.0 + 0.6,
   })
 
   // They stop short of the numbers under the axis, of which a long one may reach into the margin.
-  centres = spread(slots, @origin.y + 2.0)
+  centres = spread(wanted, @origin.y + 2.0)
   bend = @origin.x - @up.widest_number() - 2.5
   end = bend - leader_length
   for i, each in falling {
-    y = slots[i].at
+    y = wanted[i].at
     path = [Spot { x: @origin.x, y }, Spot { x: bend, y }, Spot { x: end + 0.7, y: centres[i] }]
     pen = Pen { role: "side-leader", color: each.ink.color, width: 0.2 }
     @drawing.line(if @has_number_beside(y) { path[1..] } else { path[..] }, pen)
@@ -96,10 +96,4 @@ fn Paper.write_heights(edit self, falling: [Construction]) {
       @drawing.write(role, Spot { x: end, y: first + F64(row) * height_spacing }, line, font, :end)
     }
   }
-}
-
-// Every centimetre line has a number, which is centred on it.
-fn Paper.has_number_beside(self, y: F64) -> Bool {
-  squares = (@origin.y - y) / square
-  (squares - squares.round()).abs() * square < number_font.size / 2.0 + 2.0 * clearance
 }

@@ -34,48 +34,48 @@ fn height_axis(bars: Histogram) -> Axis {
   up_axis(if bars.shows_density { "Frequency density" } else { "Frequency" }, bars.tallest())
 }
 
-fn draw_bar(edit sheet: Paper, bar: Bar, opacity: F64) {
+fn draw_bar(edit graph: Paper, bar: Bar, opacity: F64) {
   corners = rectangle(
-    sheet.spot(Point { x: bar.left, y: whole(0) }),
-    sheet.spot(Point { x: bar.right, y: bar.height }),
+    graph.spot(Point { x: bar.left, y: whole(0) }),
+    graph.spot(Point { x: bar.right, y: bar.height }),
   )
-  sheet.drawing.shape("bar", corners, "#5b9bd5", opacity)
-  sheet.drawing.line(corners, Pen { role: "outline", color: blue, width: opacity })
+  graph.drawing.shape("bar", corners, "#5b9bd5", opacity)
+  graph.drawing.line(corners, Pen { role: "outline", color: blue, width: opacity })
 }
 
 pub fn histogram_of(data: Distribution, variable: Str, places: Places?) -> Drawing {
   bars = Histogram(data)
-  var sheet =
+  var graph =
     Paper(across_axis(data, variable, data.first().lower, data.last().upper), height_axis(bars))
-  for bar in bars.bars { draw_bar(edit sheet, bar, 0.35) }
+  for bar in bars.bars { draw_bar(edit graph, bar, 0.35) }
 
   for mode in bars.modes() {
     Bar { left, right, height } = mode.peak
     pen = dashed("diagonal", :mode)
-    sheet.join([Point { x: left, y: mode.before }, Point { x: right, y: height }], pen)
-    sheet.join([Point { x: left, y: height }, Point { x: right, y: mode.after }], pen)
+    graph.join([Point { x: left, y: mode.before }, Point { x: right, y: height }], pen)
+    graph.join([Point { x: left, y: height }, Point { x: right, y: mode.after }], pen)
     tag = "Mode {value_text(data, mode.crossing.x, places).with_sign()}"
-    sheet.drop_from(mode.crossing, tag, :mode)
+    graph.drop_from(mode.crossing, tag, :mode)
   }
 
-  sheet.finish()
+  graph.finish()
 }
 
 // Joins the points with straight lines. A smooth curve would move the constructions off the values
 // that the arithmetic gives.
-fn plot(edit sheet: Paper, role: Str, points: [Point], color: Str) {
-  sheet.join(points, Pen { role, color, width: 0.55 })
-  for point in points { sheet.dot(point, 0.7, color) }
+fn plot(edit graph: Paper, role: Str, points: [Point], color: Str) {
+  graph.join(points, Pen { role, color, width: 0.55 })
+  for point in points { graph.dot(point, 0.7, color) }
 }
 
 pub fn polygon_of(data: Distribution, variable: Str) -> Drawing {
   bars = Histogram(data)
   points = bars.polygon()
   across = across_axis(data, variable, points[0].x, points[points.size - 1].x)
-  var sheet = Paper(across, height_axis(bars))
-  for bar in bars.bars { draw_bar(edit sheet, bar, 0.13) }
-  plot(edit sheet, "polygon", points, blue)
-  sheet.finish()
+  var graph = Paper(across, height_axis(bars))
+  for bar in bars.bars { draw_bar(edit graph, bar, 0.13) }
+  plot(edit graph, "polygon", points, blue)
+  graph.finish()
 }
 
 fn curve_axes(data: Distribution, variable: Str) -> (Axis, Axis) {
@@ -87,40 +87,40 @@ fn curve_axes(data: Distribution, variable: Str) -> (Axis, Axis) {
 
 pub fn curves_of(data: Distribution, variable: Str, places: Places?) -> Drawing {
   (across, up) = curve_axes(data, variable)
-  var sheet = Paper(across, up)
-  plot(edit sheet, "falling", data.falling_curve(), orange)
-  plot(edit sheet, "rising", data.rising_curve(), blue)
+  var graph = Paper(across, up)
+  plot(edit graph, "falling", data.falling_curve(), orange)
+  plot(edit graph, "rising", data.rising_curve(), blue)
 
   readings = Quartile.all.map(quartile => quartiles.read_off(data, quartile))
   for i, reading in readings {
     written = notation(Quartile.all[i])
     start = Point { x: across.scale.value_at(0), y: reading.height }
-    sheet.join([start, reading.point()], dashed("level", written.ink))
+    graph.join([start, reading.point()], dashed("level", written.ink))
     tag = "{written.symbol} {value_text(data, reading.value, places).with_sign()}"
-    sheet.drop_from(reading.point(), tag, written.ink)
+    graph.drop_from(reading.point(), tag, written.ink)
   }
 
-  for i, reading in readings { label_height(edit sheet, Quartile.all[i], reading) }
+  for i, reading in readings { label_height(edit graph, Quartile.all[i], reading) }
 
-  sheet.add_key("rising (less than)", blue)
-  sheet.add_key("falling (more than)", orange)
-  sheet.finish()
+  graph.add_key("rising (less than)", blue)
+  graph.add_key("falling (more than)", orange)
+  graph.finish()
 }
 
 // Writes a construction's height above its level line, or if there's no room there, beyond its end.
-fn label_height(edit sheet: Paper, quartile: Quartile, reading: Reading) {
+fn label_height(edit graph: Paper, quartile: Quartile, reading: Reading) {
   written = notation(quartile)
   text = "{written.height} = {exact(reading.height)}"
   font = Font { size: 3.1, color: written.ink.color, is_bold: true }
-  corner = sheet.spot(reading.point())
-  above = sheet.room_for(Spot { x: sheet.origin.x + 1.5, y: corner.y - 1.3 }, text, font)
+  corner = graph.spot(reading.point())
+  above = graph.room_for(Spot { x: graph.origin.x + 1.5, y: corner.y - 1.3 }, text, font)
   at = if above.x + font.width_of(text) < corner.x {
     above
   } else {
-    sheet.room_for(Spot { x: corner.x + 2.5, y: corner.y + 1.0 }, text, font)
+    graph.room_for(Spot { x: corner.x + 2.5, y: corner.y + 1.0 }, text, font)
   }
 
-  sheet.label("height", at, text, font, :start)
+  graph.label("height", at, text, font, :start)
 }
 
 // Returns as many graphs of the rising curve as it takes to give each answer its own ink.
@@ -137,10 +137,10 @@ pub fn questions_of(
       constructions.append(constructions_for(data, answer, inks[i], places))
     }
 
-    var sheet = Paper(across, up, paper.margin_for(constructions))
-    plot(edit sheet, "rising", data.rising_curve(), blue)
-    sheet.add_key("rising (less than)", blue)
-    sheet.finish(constructions)
+    var graph = Paper(across, up, paper.margin_for(constructions))
+    plot(edit graph, "rising", data.rising_curve(), blue)
+    graph.add_key("rising (less than)", blue)
+    graph.finish(constructions)
   })
 }
 

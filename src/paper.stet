@@ -1,5 +1,5 @@
 // Squared paper with numbered axes, on which a graph is plotted in its own units.
-part constructions
+part axes, constructions
 
 import ./distribution { Point }
 import ./drawing { Anchor, Drawing, Pen, Spot, rectangle }
@@ -7,58 +7,26 @@ import ./fraction { Fraction, whole }
 import ./lettering { Font }
 import ./numerals { exact }
 import ./scale { Scale, small_squares }
+import ./slots { Slot, spread }
 import ./steps { Ink }
+import ./strokes { Stroke, clearance }
 
 const square = 10.0  // millimetres
 const caption_height = 7.0
-const clearance = 0.3  // between a label and whatever is plotted
 const dash_width = 0.4
-const number_font = Font { size: 3.0 }
 const tag_font = Font { size: 3.3, is_bold: true }
-
-pub data Axis { title: Text, scale: Scale }
-
-fn Axis.length(self) -> F64 { F64(@scale.squares) * square }
-
-fn Axis.numbers(self) -> List<Text> {
-  List.filled_by(@scale.squares + 1, i => exact(@scale.value_at(i)))
-}
-
-fn Axis.widest_number(self) -> F64 {
-  @numbers().map(text => number_font.width_of(text)).max() else panic("an axis has a start")
-}
 
 // A value that a construction lands on, to be written under the axis at `x`.
 data Tag { x: F64, text: Text, ink: Ink }
 
 fn Tag.slot(self) -> Slot { Slot { at: @x, reach: tag_font.width_of(@text) / 2.0 + 1.5 } }
 
-// A straight piece of a plotted line, or a dot if both its ends are the same. `radius` is half of
-// its thickness.
-data Stroke { from: Spot, to: Spot, radius: F64 }
-
-// Returns the left and right ends of the part that comes close to the strip from `top` to `bottom`.
-fn Stroke.span_in(self, top: F64, bottom: F64) -> (F64, F64)? {
-  reach = @radius + clearance
-  (from, to) = (@from, @to)
-  low = max(min(from.y, to.y), top - reach)
-  high = min(max(from.y, to.y), bottom + reach)
-  if low > high { return none }
-
-  (a, b) = if from.y == to.y { (from.x, to.x) } else { (@x_at(low), @x_at(high)) }
-  (min(a, b) - reach, max(a, b) + reach)
-}
-
-fn Stroke.x_at(self, y: F64) -> F64 {
-  @from.x + (@to.x - @from.x) * (y - @from.y) / (@to.y - @from.y)
-}
-
 // `origin` is where the axes meet.
 pub type Paper {
   across: Axis,
   up: Axis,
   pub readonly origin: Spot,
-  strokes: List<Stroke> = [],
+  plotted: List<Stroke> = [],
   tags: List<Tag> = [],
   keys: List<(Text, Text)> = [],
   pub drawing: Drawing,
@@ -108,14 +76,14 @@ pub fn Paper.join(edit self, points: [Point], pen: Pen) {
   spots = points.map(point => @spot(point))
   @drawing.line(spots, pen)
   for i in 1..spots.size {
-    @strokes.push(Stroke { from: spots[i - 1], to: spots[i], radius: pen.width / 2.0 })
+    @plotted.push(Stroke { from: spots[i - 1], to: spots[i], radius: pen.width / 2.0 })
   }
 }
 
 pub fn Paper.dot(edit self, point: Point, radius: F64, color: Str) {
   at = @spot(point)
   @drawing.dot(at, radius, color)
-  @strokes.push(Stroke { from: at, to: at, radius })
+  @plotted.push(Stroke { from: at, to: at, radius })
 }
 
 pub fn dashed(role: Str, ink: Ink, skipped_dashes: Size = 0) -> Pen {
@@ -155,13 +123,7 @@ fn patch_for(at: Spot, text: Str, font: Font, anchor: Anchor) -> (Spot, Spot) {
 // has been plotted.
 pub fn Paper.room_for(self, at: Spot, text: Str, font: Font) -> Spot {
   (from, to) = patch_for(at, text, font, :start)
-  spans = @strokes.filter_map(stroke => stroke.span_in(from.y, to.y))
-  var shift = 0.0
-  for (left, right) in spans.sorted_by(span => span.0) {
-    if left < to.x + shift { shift = max(shift, right - from.x) }
-  }
-
-  Spot { x: at.x + shift, y: at.y }
+  Spot { x: at.x + strokes.shift_to_clear(@plotted, from, to), y: at.y }
 }
 
 // Writes on a white patch, so that the grid doesn't run through the text.
@@ -177,30 +139,12 @@ pub fn Paper.add_key(edit self, name: Str, color: Str) { @keys.push((name, color
 // Adds the axes and their lettering, over whatever has been plotted. The constructions go over the
 // axes, since one may run along them.
 pub fn Paper.finish(take self, constructions: [Construction] = []) -> Drawing {
-  far = @far_corner()
-  corner = [Spot { x: @origin.x, y: far.y }, @origin, Spot { x: far.x, y: @origin.y }]
-  @drawing.line(corner, Pen { role: "axes", color: Ink.plain.color, width: 0.4 })
+  @draw_axes()
   @construct(constructions)
   @write_tags(@tags, avoids_numbers: false)
   @write_numbers()
-
-  var baseline = @drawing.height
-  for line in lettering.fitted(@across.title, Font {}, @across.length()) {
-    baseline += 4.8
-    @drawing.write(
-      "axis",
-      Spot { x: (@origin.x + far.x) / 2.0, y: baseline },
-      line,
-      Font {},
-      :middle,
-    )
-  }
-
-  @drawing.write_upward("axis", Spot { x: 3.0, y: (@origin.y + far.y) / 2.0 }, @up.title, Font {})
-
-  caption = "Scale: 1 cm = {exact(@across.scale.unit.value())} across, "
-    + "1 cm = {exact(@up.scale.unit.value())} up"
-  @drawing.write("scale", Spot { x: @origin.x, y: 4.0 }, caption, number_font)
+  baseline = @write_titles()
+  @write_scale()
   @write_keys(baseline + 6.0)
   @drawing
 }
@@ -212,33 +156,6 @@ fn Paper.write_keys(edit self, baseline: F64) {
     @drawing.line([Spot { x, y }, Spot { x: x + 7.0, y }], Pen { role: "key", color, width: 0.55 })
     @drawing.write("key", Spot { x: x + 8.5, y: baseline }, name, number_font)
     x += number_font.width_of(name) + 14.0
-  }
-}
-
-// The numbers along each axis, with where they're written. Long ones don't fit under every line.
-fn Paper.numbers_across(self) -> List<(Spot, Text)> {
-  stride =
-    ((@across.widest_number() + 1.5) / square).ceil().to_int() else panic("a width is finite")
-  var shown = List<(Spot, Text)>()
-  for i, text in @across.numbers() {
-    if i % stride != 0 { continue }
-    shown.push((Spot { x: @origin.x + F64(i) * square, y: @origin.y + 4.4 }, text))
-  }
-
-  shown
-}
-
-fn Paper.write_numbers(edit self) {
-  tick = Pen { role: "tick", color: Ink.plain.color, width: 0.3 }
-  for (at, text) in @numbers_across() {
-    @drawing.line([Spot { x: at.x, y: @origin.y }, Spot { x: at.x, y: @origin.y + 1.2 }], tick)
-    @label("across", at, text, number_font, :middle)
-  }
-
-  for i, text in @up.numbers() {
-    y = @origin.y - F64(i) * square
-    @drawing.line([Spot { x: @origin.x - 1.2, y }, Spot { x: @origin.x, y }], tick)
-    @drawing.write("up", Spot { x: @origin.x - 1.8, y: y + 1.0 }, text, number_font, :end)
   }
 }
 
@@ -260,57 +177,16 @@ fn Paper.write_tags(edit self, tags: [Tag], avoids_numbers: Bool) {
   }
 }
 
-fn Paper.has_number_under(self, x: F64) -> Bool {
-  @numbers_across().any(((at, text)) => {
-    (from, to) = patch_for(at, text, number_font, :middle)
-    from.x - clearance <= x <= to.x + clearance
-  })
-}
-
-// Where a label would be centred along an axis, and how much room it needs on each side.
-data Slot { at: F64, reach: F64 }
-
-// Returns a centre for each label, near its own place, so that none overlap. They only pass `end`
-// if they can't all fit before it.
-fn spread(slots: [Slot], end: F64) -> List<F64> {
-  // Halfway between pushing every label back and pushing every label on, a crowd stays centred.
-  wanted = slots.map(slot => slot.at)
-  back = pushed_back(slots, wanted, F64.infinity())
-  on = pushed_on(slots, wanted, -F64.infinity())
-  centred = List.filled_by(slots.size, i => (back[i] + on[i]) / 2.0)
-  pushed_on(slots, pushed_back(slots, centred, end), 0.0)
-}
-
-fn pushed_back(slots: [Slot], take centres: List<F64>, end: F64) -> List<F64> {
-  var limit = end
-  for i, slot in reverse slots {
-    centres[i] = min(centres[i], limit - slot.reach)
-    limit = centres[i] - slot.reach
-  }
-
-  centres
-}
-
-fn pushed_on(slots: [Slot], take centres: List<F64>, start: F64) -> List<F64> {
-  var limit = start
-  for i, slot in slots {
-    centres[i] = max(centres[i], limit + slot.reach)
-    limit = centres[i] + slot.reach
-  }
-
-  centres
-}
-
 test "a crowd of tags is centred under its constructions" {
   centres = spread([79.0, 80.0, 81.0].map(x => Tag { x, text: "Mode", ink: :mode }.slot()), 160.0)
   expect (centres[1] - 80.0).abs() < 0.001
 }
 
 test "tags never overlap or leave the left edge" (places: List<u8>) {
-  slots = places.sorted().map(x => Tag { x: F64(x), text: "Mode = {x}", ink: :mode }.slot())
+  wanted = places.sorted().map(x => Tag { x: F64(x), text: "Mode = {x}", ink: :mode }.slot())
   var edge = 0.0
-  for i, centre in spread(slots, 160.0) {
-    expect centre - slots[i].reach >= edge - 0.001
-    edge = centre + slots[i].reach
+  for i, centre in spread(wanted, 160.0) {
+    expect centre - wanted[i].reach >= edge - 0.001
+    edge = centre + wanted[i].reach
   }
 }
