@@ -15,7 +15,8 @@ fn Axis.widest_number(self) -> F64 {
   @numbers().map(text => number_font.width_of(text)).max() else panic("an axis has a start")
 }
 
-fn Paper.draw_axes(edit self) {
+// The axes cover whatever has been plotted along them so far.
+pub fn Paper.draw_axes(edit self) {
   far = @far_corner()
   corner = [Spot { x: @origin.x, y: far.y }, @origin, Spot { x: far.x, y: @origin.y }]
   @drawing.line(corner, Pen { role: "axes", color: Ink.plain.color, width: 0.4 })
@@ -49,15 +50,18 @@ fn Paper.write_numbers(edit self) {
   }
 }
 
-fn Paper.has_number_under(self, x: F64) -> Bool {
+pub fn Paper.has_number_under(self, x: F64) -> Bool {
   @numbers_across().any(((at, text)) => {
     (from, to) = patch_for(at, text, number_font, :middle)
     from.x - clearance <= x <= to.x + clearance
   })
 }
 
+// The width of the widest number beside the vertical axis.
+pub fn Paper.widest_number_up(self) -> F64 { @up.widest_number() }
+
 // Every centimetre line has a number, which is centred on it.
-fn Paper.has_number_beside(self, y: F64) -> Bool {
+pub fn Paper.has_number_beside(self, y: F64) -> Bool {
   squares = (@origin.y - y) / square
   (squares - squares.round()).abs() * square < number_font.size / 2.0 + 2.0 * clearance
 }

@@ -1,14 +1,14 @@
 // Draws the graphs, with their ruler constructions.
 import ./answers { Answer }
+import ./constructions { Construction }
 import ./curve { Reading }
 import ./distribution { Distribution, Point }
-import ./drawing { Drawing, Pen, Spot, rectangle }
+import ./drawing { Drawing, Pen, rectangle }
 import ./fraction { Fraction, whole }
 import ./graph_working { notation, value_text }
-import ./histogram { Bar, Histogram }
-import ./lettering { Font }
+import ./histogram { Bar, Histogram, Mode }
 import ./numerals { Places, exact }
-import ./paper { Axis, Construction, Paper, dashed }
+import ./paper { Axis, Paper }
 import ./quartiles { Quartile }
 import ./question_working { count_text, inks, symbol }
 import ./scale
@@ -48,24 +48,30 @@ pub fn histogram_of(data: Distribution, variable: Str, places: Places?) -> Drawi
   var graph =
     Paper(across_axis(data, variable, data.first().lower, data.last().upper), height_axis(bars))
   for bar in bars.bars { draw_bar(edit graph, bar, 0.35) }
-
-  for mode in bars.modes() {
-    Bar { left, right, height } = mode.peak
-    pen = dashed("diagonal", :mode)
-    graph.join([Point { x: left, y: mode.before }, Point { x: right, y: height }], pen)
-    graph.join([Point { x: left, y: height }, Point { x: right, y: mode.after }], pen)
-    tag = "Mode {value_text(data, mode.crossing.x, places).with_sign()}"
-    graph.drop_from(mode.crossing, tag, :mode)
-  }
-
+  modes = bars.modes().map(mode => mode_construction(data, mode, places))
+  constructions.draw(edit graph, modes, :standard)
   graph.finish()
+}
+
+fn mode_construction(data: Distribution, mode: Mode, places: Places?) -> Construction {
+  Bar { left, right, height } = mode.peak
+  Construction {
+    corner: mode.crossing,
+    route: :down_from_crossing([
+      (Point { x: left, y: mode.before }, Point { x: right, y: height }),
+      (Point { x: left, y: height }, Point { x: right, y: mode.after }),
+    ]),
+    value: "Mode {value_text(data, mode.crossing.x, places).with_sign()}",
+    ink: :mode,
+  }
 }
 
 // Joins the points with straight lines. A smooth curve would move the constructions off the values
 // that the arithmetic gives.
 fn plot(edit graph: Paper, role: Str, points: [Point], color: Str) {
-  graph.join(points, Pen { role, color, width: 0.55 })
-  for point in points { graph.dot(point, 0.7, color) }
+  spots = points.map(point => graph.spot(point))
+  graph.join(spots, Pen { role, color, width: 0.55 })
+  for spot in spots { graph.dot(spot, 0.7, color) }
 }
 
 pub fn polygon_of(data: Distribution, variable: Str) -> Drawing {
@@ -75,6 +81,7 @@ pub fn polygon_of(data: Distribution, variable: Str) -> Drawing {
   var graph = Paper(across, height_axis(bars))
   for bar in bars.bars { draw_bar(edit graph, bar, 0.13) }
   plot(edit graph, "polygon", points, blue)
+  graph.draw_axes()
   graph.finish()
 }
 
@@ -90,37 +97,23 @@ pub fn curves_of(data: Distribution, variable: Str, places: Places?) -> Drawing 
   var graph = Paper(across, up)
   plot(edit graph, "falling", data.falling_curve(), orange)
   plot(edit graph, "rising", data.rising_curve(), blue)
-
-  readings = Quartile.all.map(quartile => quartiles.read_off(data, quartile))
-  for i, reading in readings {
-    written = notation(Quartile.all[i])
-    start = Point { x: across.scale.value_at(0), y: reading.height }
-    graph.join([start, reading.point()], dashed("level", written.ink))
-    tag = "{written.symbol} {value_text(data, reading.value, places).with_sign()}"
-    graph.drop_from(reading.point(), tag, written.ink)
-  }
-
-  for i, reading in readings { label_height(edit graph, Quartile.all[i], reading) }
-
+  all = Quartile.all.map(quartile => quartile_construction(data, quartile, places))
+  constructions.draw(edit graph, all, :standard)
   graph.add_key("rising (less than)", blue)
   graph.add_key("falling (more than)", orange)
   graph.finish()
 }
 
-// Writes a construction's height above its level line, or if there's no room there, beyond its end.
-fn label_height(edit graph: Paper, quartile: Quartile, reading: Reading) {
+fn quartile_construction(data: Distribution, quartile: Quartile, places: Places?) -> Construction {
+  reading = quartiles.read_off(data, quartile)
   written = notation(quartile)
-  text = "{written.height} = {exact(reading.height)}"
-  font = Font { size: 3.1, color: written.ink.color, is_bold: true }
-  corner = graph.spot(reading.point())
-  above = graph.room_for(Spot { x: graph.origin.x + 1.5, y: corner.y - 1.3 }, text, font)
-  at = if above.x + font.width_of(text) < corner.x {
-    above
-  } else {
-    graph.room_for(Spot { x: corner.x + 2.5, y: corner.y + 1.0 }, text, font)
+  Construction {
+    corner: reading.point(),
+    route: :across_and_down,
+    value: "{written.symbol} {value_text(data, reading.value, places).with_sign()}",
+    height: ["{written.height} = {exact(reading.height)}"],
+    ink: written.ink,
   }
-
-  graph.label("height", at, text, font, :start)
 }
 
 // Returns as many graphs of the rising curve as it takes to give each answer its own ink.
@@ -132,19 +125,20 @@ pub fn questions_of(
 ) -> List<Drawing> {
   (across, up) = curve_axes(data, variable)
   all.chunks(inks.size).map(group => {
-    var constructions = List<Construction>()
+    var asked = List<Construction>()
     for i, answer in group {
-      constructions.append(constructions_for(data, answer, inks[i], places))
+      asked.append(question_constructions(data, answer, inks[i], places))
     }
 
-    var graph = Paper(across, up, paper.margin_for(constructions))
+    var graph = Paper(across, up, constructions.margin_for(asked))
     plot(edit graph, "rising", data.rising_curve(), blue)
+    constructions.draw(edit graph, asked, :question)
     graph.add_key("rising (less than)", blue)
-    graph.finish(constructions)
+    graph.finish()
   })
 }
 
-fn constructions_for(
+fn question_constructions(
   data: Distribution,
   answer: Answer,
   ink: Ink,
@@ -154,7 +148,7 @@ fn constructions_for(
     :percentile(found) | :top(_, found) => [
       Construction {
         corner: found.reading.point(),
-        direction: :across_and_down,
+        route: :across_and_down,
         value: "{symbol(found)} {value_text(data, found.reading.value, places).with_sign()}",
         height: [exact(found.reading.height)],
         ink,
@@ -168,7 +162,7 @@ fn constructions_for(
 fn upward(reading: Reading, ink: Ink, places: Places?) -> Construction {
   Construction {
     corner: reading.point(),
-    direction: :up_and_across,
+    route: :up_and_across,
     value: exact(reading.value),
     height: count_text(reading.height, places).lines(),
     ink,

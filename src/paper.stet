@@ -1,25 +1,17 @@
 // Squared paper with numbered axes, on which a graph is plotted in its own units.
-part axes, constructions
+part axes
 
 import ./distribution { Point }
 import ./drawing { Anchor, Drawing, Pen, Spot, rectangle }
-import ./fraction { Fraction, whole }
+import ./fraction { Fraction }
 import ./lettering { Font }
 import ./numerals { exact }
 import ./scale { Scale, small_squares }
-import ./slots { Slot, spread }
 import ./steps { Ink }
 import ./strokes { Stroke, clearance }
 
 const square = 10.0  // millimetres
 const caption_height = 7.0
-const dash_width = 0.4
-const tag_font = Font { size: 3.3, is_bold: true }
-
-// A value that a construction lands on, to be written under the axis at `x`.
-data Tag { x: F64, text: Text, ink: Ink }
-
-fn Tag.slot(self) -> Slot { Slot { at: @x, reach: tag_font.width_of(@text) / 2.0 + 1.5 } }
 
 // `origin` is where the axes meet.
 pub type Paper {
@@ -27,7 +19,6 @@ pub type Paper {
   up: Axis,
   pub readonly origin: Spot,
   plotted: List<Stroke> = [],
-  tags: List<Tag> = [],
   keys: List<(Text, Text)> = [],
   pub drawing: Drawing,
 }
@@ -42,7 +33,9 @@ pub fn Paper.new(across: Axis, up: Axis, margin: F64 = 0.0) -> Paper {
   paper
 }
 
-fn Paper.far_corner(self) -> Spot { Spot { x: @origin.x + @across.length(), y: caption_height } }
+pub fn Paper.far_corner(self) -> Spot {
+  Spot { x: @origin.x + @across.length(), y: caption_height }
+}
 
 fn Paper.rule_lines(edit self, per_square: Int, pen: Pen) {
   far = @far_corner()
@@ -72,41 +65,16 @@ fn millimetres(squares: Fraction) -> F64 {
   length * square
 }
 
-pub fn Paper.join(edit self, points: [Point], pen: Pen) {
-  spots = points.map(point => @spot(point))
+pub fn Paper.join(edit self, spots: [Spot], pen: Pen) {
   @drawing.line(spots, pen)
   for i in 1..spots.size {
     @plotted.push(Stroke { from: spots[i - 1], to: spots[i], radius: pen.width / 2.0 })
   }
 }
 
-pub fn Paper.dot(edit self, point: Point, radius: F64, color: Str) {
-  at = @spot(point)
+pub fn Paper.dot(edit self, at: Spot, radius: F64, color: Str) {
   @drawing.dot(at, radius, color)
   @plotted.push(Stroke { from: at, to: at, radius })
-}
-
-pub fn dashed(role: Str, ink: Ink, skipped_dashes: Size = 0) -> Pen {
-  Pen { role, color: ink.color, width: dash_width, is_dashed: true, skipped_dashes }
-}
-
-// Draws a dashed line from `point` down to the axis, and writes `text` under where it lands. These
-// have to be added from left to right.
-pub fn Paper.drop_from(edit self, point: Point, text: Str, ink: Ink) {
-  landing = Point { x: point.x, y: whole(0) }
-  @join([point, landing], dashed("drop", ink))
-  @dot(point, 0.9, ink.color)
-  foot = @spot(landing)
-  @drawing.shape("arrow", arrow_down(foot), ink.color)
-  @tags.push(Tag { x: foot.x, text, ink })
-}
-
-fn arrow_down(tip: Spot) -> List<Spot> {
-  [tip, Spot { x: tip.x - 0.9, y: tip.y - 2.4 }, Spot { x: tip.x + 0.9, y: tip.y - 2.4 }]
-}
-
-fn arrow_left(tip: Spot) -> List<Spot> {
-  [tip, Spot { x: tip.x + 2.4, y: tip.y - 0.9 }, Spot { x: tip.x + 2.4, y: tip.y + 0.9 }]
 }
 
 // The top left and bottom right corners of the patch behind a label.
@@ -136,12 +104,8 @@ pub fn Paper.label(edit self, role: Str, at: Spot, text: Str, font: Font, anchor
 // Adds a line to the key under the graph.
 pub fn Paper.add_key(edit self, name: Str, color: Str) { @keys.push((name, color)) }
 
-// Adds the axes and their lettering, over whatever has been plotted. The constructions go over the
-// axes, since one may run along them.
-pub fn Paper.finish(take self, constructions: [Construction] = []) -> Drawing {
-  @draw_axes()
-  @construct(constructions)
-  @write_tags(@tags, avoids_numbers: false)
+// Letters the axes, which have to have been drawn, and adds the key.
+pub fn Paper.finish(take self) -> Drawing {
   @write_numbers()
   baseline = @write_titles()
   @write_scale()
@@ -156,37 +120,5 @@ fn Paper.write_keys(edit self, baseline: F64) {
     @drawing.line([Spot { x, y }, Spot { x: x + 7.0, y }], Pen { role: "key", color, width: 0.55 })
     @drawing.write("key", Spot { x: x + 8.5, y: baseline }, name, number_font)
     x += number_font.width_of(name) + 14.0
-  }
-}
-
-// The tags have to go from left to right. A leader passes behind the axis's numbers, unless
-// `avoids_numbers` is set. Then it starts below any that's in its way.
-fn Paper.write_tags(edit self, tags: [Tag], avoids_numbers: Bool) {
-  centres = spread(tags.map(tag => tag.slot()), @far_corner().x + 4.0)
-  y = @origin.y
-  for i, tag in tags {
-    x = centres[i]
-    pen = Pen { role: "leader", color: tag.ink.color, width: 0.2 }
-    path = [Spot { x: tag.x, y }, Spot { x: tag.x, y: y + 5.5 }, Spot { x, y: y + 9.0 }]
-    @drawing.line(
-      if avoids_numbers and @has_number_under(tag.x) { path[1..] } else { path[..] },
-      pen,
-    )
-    font = Font { ..tag_font, color: tag.ink.color }
-    @drawing.write("tag", Spot { x, y: y + 12.3 }, tag.text, font, :middle)
-  }
-}
-
-test "a crowd of tags is centred under its constructions" {
-  centres = spread([79.0, 80.0, 81.0].map(x => Tag { x, text: "Mode", ink: :mode }.slot()), 160.0)
-  expect (centres[1] - 80.0).abs() < 0.001
-}
-
-test "tags never overlap or leave the left edge" (places: List<u8>) {
-  wanted = places.sorted().map(x => Tag { x: F64(x), text: "Mode = {x}", ink: :mode }.slot())
-  var edge = 0.0
-  for i, centre in spread(wanted, 160.0) {
-    expect centre - wanted[i].reach >= edge - 0.001
-    edge = centre + wanted[i].reach
   }
 }

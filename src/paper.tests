@@ -1,5 +1,6 @@
 // These measure the paper itself. Their lengths are written out, so that they can't follow a slip
 // in the program's constants.
+import ./fraction { whole }
 import ./lessons { Lesson }
 import ./ruler { Ruler, touches }
 import ./samples { number }
