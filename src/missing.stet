@@ -3,9 +3,7 @@ import big { Nat }
 import ./boundaries { Boundaries }
 import ./distribution { Distribution }
 import ./fraction { Fraction, whole }
-import ./numerals { exact }
 import ./quartiles
-import ./refusal { Refusal }
 
 // A total that may include the missing count x. It stands for `known + unknown × x`.
 pub data Linear { known: Fraction, unknown: Fraction }
@@ -40,11 +38,13 @@ pub fn Equation.collected(self) -> (Fraction, Fraction) {
 
 pub data Solved { equation: Equation, count: Nat, data: Distribution }
 
-// The missing count works out to `root`, which is negative or isn't whole.
-pub data NotACount { root: Fraction }
-
-// With `count`, the curve is level at half the total from `start`, which is before the median.
-pub data LevelCurve { count: Nat, start: Fraction }
+// Why the median doesn't give a count. median_refusals.stet puts each of these into words.
+pub type Misfit =
+  | outside_classes
+  | every_count_fits
+  | no_count_fits
+  | not_a_count(root: Fraction)               // it works out negative, or isn't whole
+  | level_curve(count: Nat, start: Fraction)  // the curve is then level from `start` to the median
 
 // Fills in the one count that's none.
 pub fn solve(boundaries: Boundaries, counts: [Nat?], median: Fraction) -> Solved {
@@ -66,22 +66,19 @@ pub fn solve(boundaries: Boundaries, counts: [Nat?], median: Fraction) -> Solved
 
   equation = equation_for(boundaries.values, counts, median)
   root = equation.root()
-  count = root.to_count() else fail NotACount { root }
+  count = root.to_count() else fail Misfit.not_a_count(root)
 
   // The equation can also hold further along a level stretch of the curve than the median.
   data = Distribution(boundaries, counts.map(each => each else count))
   actual = quartiles.read_off(data, :median).value
-  if actual != median { fail LevelCurve { count, start: actual } }
+  if actual != median { fail Misfit.level_curve(count, actual) }
 
   Solved { equation, count, data }
 }
 
 fn equation_for(edges: [Fraction], counts: [Nat?], median: Fraction) -> Equation {
   end = edges.find_where(edge => not edge.is_below(median))
-  if end is not some(index) or index == 0 {
-    all = numerals.range(edges[0], edges[edges.size - 1])
-    fail Refusal { message: "the median has to lie inside the classes, which cover {all}" }
-  }
+  if end is not some(index) or index == 0 { fail Misfit.outside_classes }
 
   class_index = index - 1
   Equation {
@@ -108,10 +105,7 @@ fn Equation.root(self) -> Fraction {
 
   // x cancels out if the median is the midpoint of the class whose count is missing.
   if slope.is_zero() {
-    how_many = if difference.is_zero() { "every count above 0" } else { "no count" }
-    fail Refusal {
-      message: "the missing count can't be found, since {how_many} gives a median of {exact(@median)}",
-    }
+    fail if difference.is_zero() { Misfit.every_count_fits } else { Misfit.no_count_fits }
   }
 
   difference.over(slope)

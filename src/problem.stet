@@ -1,15 +1,14 @@
 // Takes a table from what the teacher entered to a finished distribution.
 import ./answers { Answer, is_answer_to }
-import ./boundaries { is_gap_of, is_repair_of }
+import ./boundaries { Boundaries, is_gap_of, is_repair_of }
 import ./distribution { Distribution }
 import ./entry { Entry }
 import ./fraction { Fraction }
-import ./missing { Equation, LevelCurve }
-import ./near_miss
-import ./numerals { Places, exact, result_of }
+import ./median_refusals
+import ./missing { Equation, Misfit, Solved }
 import ./quartiles
 import ./questions
-import ./refusal { Refusal, at_line }
+import ./refusal { at_line }
 
 pub type Problem {
   pub readonly entry: Entry,
@@ -49,61 +48,67 @@ pub fn solve(text: Str) -> Problem {
 
   // This comes before the missing count, so that a median is never suggested for a table that would
   // then be refused for its questions.
-  edges = repaired.values
-  for asked in entered.asked {
-    questions.check_range(asked, edges[0], edges[edges.size - 1])
-  }
+  check_questions(entered, repaired)
 
-  (equation, data): (Equation?, Distribution) = match entered.rows.filter(
-    row => row.count is none
-  ) {
-    [] => {
-      complete = Distribution(repaired, entered.rows.filter_map(row => row.count))
-      if entered.median is some(median) { check_median(complete, median, entered.places) }
-      (none, complete)
-    }
-    [row] => {
-      median = entered.median else fail at_line(
-        row.line_number,
-        "to find this count, give the median on a line such as median: 32.5",
-      )
-      counts = entered.rows.map(each => each.count)
-      solved = missing.solve(repaired, counts, median) catch failure {
-        fail match failure {
-          missing.NotACount(e) => near_miss.refuse(repaired, counts, e.root, entered.places)
-          LevelCurve(level) => refuse_level(level, median, entered.places)
-          Refusal(refusal) => refusal
-        }
-      }
-
-      (solved.equation, solved.data)
-    }
-    [_, second, ..] => fail at_line(second.line_number, "only one count can be missing")
-  }
-
+  (equation, data) = finish_counts(entered, repaired)
   answered = entered.asked.map(asked => answers.answer(data, asked.question))
   Problem { entry: entered, gap: repaired.gap, equation, data, answers: answered }
 }
 
-fn check_median(data: Distribution, given: Fraction, places: Places?) {
-  actual = quartiles.read_off(data, :median).value
-  if actual == given { return }
-
-  // "≈ 28.3, not 28.3" would seem to contradict itself.
-  written = result_of(actual, places, detail: none)
-  is_close = written is :rounded(_, _)
-    and places is some(count)
-    and numerals.round_alike(actual, given, count)
-  denial = if is_close { "not exactly" } else { "not" }
-  fail Refusal {
-    message: "these counts have a median of {written.to_enter()}, {denial} {exact(given)}",
+fn check_questions(entered: Entry, repaired: Boundaries) {
+  edges = repaired.values
+  for asked in entered.asked {
+    questions.check_range(asked, edges[0], edges[edges.size - 1])
   }
 }
 
-fn refuse_level(level: LevelCurve, given: Fraction, places: Places?) -> Refusal {
-  median = result_of(level.start, places, detail: none).alone()
-  Refusal {
-    message: "the missing count works out to {level.count}, but the curve is then level from "
-      + "{exact(level.start)} to {exact(given)}, and the median is read at {median}",
+// Whether the table has those boundaries, and any counts and median that were entered.
+spec fn is_table_for(data: Distribution, entered: Entry, repaired: Boundaries) -> Bool {
+  (entered.median is none or entered.median == quartiles.read_off(data, :median).value)
+    and data.classes.size == entered.rows.size
+    and every i, class in data.classes {
+      (entered.rows[i].count is none or entered.rows[i].count == class.count)
+        and class.lower == repaired.values[i]
+        and class.upper == repaired.values[i + 1]
+    }
+}
+
+// Returns the finished table, after the equation for its missing count if it had one.
+fn finish_counts(entered: Entry, repaired: Boundaries) -> (Equation?, Distribution) {
+  claim if succeeds { is_table_for(result.1, entered, repaired) }
+  claim if succeeds {
+    entered.rows.count(row => row.count is none) == if result.0 is none { 0 } else { 1 }
+  }
+
+  claim if succeeds and result.0 is some(equation) { entered.median == equation.median }
+
+  match entered.rows.filter(row => row.count is none) {
+    [] => (none, with_given_counts(entered, repaired))
+    [row] => {
+      solved = with_missing_count(entered, repaired, row.line_number)
+      (solved.equation, solved.data)
+    }
+    [_, second, ..] => fail at_line(second.line_number, "only one count can be missing")
+  }
+}
+
+fn with_given_counts(entered: Entry, repaired: Boundaries) -> Distribution {
+  data = Distribution(repaired, entered.rows.filter_map(row => row.count))
+  if entered.median is some(given) {
+    actual = quartiles.read_off(data, :median).value
+    if actual != given {
+      fail median_refusals.wrong_median(actual, given, entered.places)
+    }
+  }
+
+  data
+}
+
+// The count that's missing is on this line.
+fn with_missing_count(entered: Entry, repaired: Boundaries, line_number: Int) -> Solved {
+  median = entered.median else fail median_refusals.no_median(line_number)
+  counts = entered.rows.map(row => row.count)
+  missing.solve(repaired, counts, median) catch Misfit(misfit) {
+    fail median_refusals.count_not_found(misfit, repaired, counts, median, entered.places)
   }
 }

@@ -1,5 +1,6 @@
 import ./fraction { whole }
 import ./lessons { Lesson }
+import ./numerals { exact }
 import ./samples { Sample }
 
 // Takes lines with semicolons between them, and returns the finished counts or the refusal.

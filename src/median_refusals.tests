@@ -56,8 +56,8 @@ test "a count isn't suggested if its median wouldn't find it" {
   // Any count above 0 gives this table a median of 15. In the second, 0 gives no median at all.
   (text, count) = each(("0-10 4\n10-20 ?\n20-30 4", "3.2"), ("0-10 0\n10-20 ?", "0.2"))
   rows = entry.parse(text).rows
-  refusal = refuse(boundaries.repair(rows, none), rows.map(row => row.count), number(count), none)
-  expect refusal.message == plain(count)
+  counts = rows.map(row => row.count)
+  expect near_miss(boundaries.repair(rows, none), counts, number(count), none) == plain(count)
 }
 
 // With no count missing, there's nothing to suggest but the median itself.
