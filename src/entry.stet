@@ -53,40 +53,43 @@ pub fn parse(text: Str) -> Entry {
 }
 
 fn Entry.set(edit self, line_number: Int, name: Str, value: Str) {
-  was_set = match name {
-    "title" => replace(edit @title, value) is not none
-    "variable" => replace(edit @variable, value) is not none
+  match name {
+    "title" => set_once(edit @title, value, line_number, "title")
+    "variable" => set_once(edit @variable, value, line_number, "variable")
     "median" => {
       median = numerals.parse(value)
         else fail at_line(line_number, "the median has to be a number, such as 32.5 or 98/3")
-      replace(edit @median, median) is not none
+      set_once(edit @median, median, line_number, "median")
     }
     "gap" => {
       gap = parse_gap(value)
         else fail at_line(line_number, "the gap has to be a number, 0 or more, such as 1 or 0.1")
-      replace(edit @gap, gap) is not none
+      set_once(edit @gap, gap, line_number, "gap")
     }
     "places" => {
       places = parse_places(value)
         else fail at_line(line_number, "the number of places has to be a whole number from 0 to 6")
-      if replace(edit @places, places) is none { return }
-      fail at_line(line_number, "the number of places is given twice")
+      set_once(edit @places, places, line_number, "number of places")
     }
-    "ask" => {
-      if @asked.size == max_questions {
-        fail at_line(line_number, "a table can have at most {max_questions} questions")
-      }
-
-      @asked.push(questions.parse(line_number, value))
-      return
-    }
+    "ask" => @add_question(line_number, value)
     else => fail at_line(
       line_number,
       "the settings are title, variable, median, gap and places, and a question begins with ask:",
     )
   }
+}
 
-  if was_set { fail at_line(line_number, "the {name} is given twice") }
+fn set_once<T>(edit setting: T?, take value: T, line_number: Int, name: Str) {
+  if setting is not none { fail at_line(line_number, "the {name} is given twice") }
+  setting = value
+}
+
+fn Entry.add_question(edit self, line_number: Int, text: Str) {
+  if @asked.size == max_questions {
+    fail at_line(line_number, "a table can have at most {max_questions} questions")
+  }
+
+  @asked.push(questions.parse(line_number, text))
 }
 
 fn parse_gap(text: Str) -> Gap? { Gap.of(try numerals.parse(text)) }
@@ -95,11 +98,11 @@ fn parse_places(text: Str) -> Places? { Places.of(try text.parse_digits(10)) }
 
 fn parse_row(line_number: Int, line: Str) -> Row {
   unreadable = at_line(line_number, "expected a class and its count, such as 10-19 7")
-  gap = line.bytes.find_last_where(byte => separators.has(byte)) else fail unreadable
-  (lower, upper) = parse_limits(line[..gap].trim_chars(separators)) else fail unreadable
+  separator_at = line.bytes.find_last_where(byte => separators.has(byte)) else fail unreadable
+  (lower, upper) = parse_limits(line[..separator_at].trim_chars(separators)) else fail unreadable
   if upper.is_below(lower) { fail at_line(line_number, "the class ends before it begins") }
 
-  written = line[gap + 1..]
+  written = line[separator_at + 1..]
   count = numerals.parse_count(written)
   if count is none and written != "?" and written != "x" {
     fail at_line(line_number, "a count has to be a whole number, 0 or more, or ? if it's missing")
