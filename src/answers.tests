@@ -5,6 +5,7 @@ import ./problem
 import ./quartiles { Quartile }
 import ./quizzes { Place, Quiz, Thirds }
 import ./refusal { Refusal }
+import ./samples { refusal_of }
 
 fn only_answer(text: Str) -> Answer {
   [found] = problem.solve(text).answers else panic("there's one question")
@@ -58,13 +59,9 @@ test "the count between two values follows the histogram's area" (
   expect percentage(solved.data, count) == part.over(all).times(whole(100))
 }
 
-fn refusal(question: Str) -> Text? {
-  _ = problem.solve("10-19 3\nask: {question}\n20-29 5") catch e { return e.message }
-  none
-}
-
 test "a value has to be within the repaired boundaries" {
-  expect refusal(each("below 9.5", "above 29.5", "between 9.5 and 29.5")) is none
+  within = each("below 9.5", "above 29.5", "between 9.5 and 29.5")
+  expect refusal_of("10-19 3; ask: {within}; 20-29 5") == ""
 
   (question, value) = each(
     ("below 9.49", "9.49"),
@@ -72,7 +69,7 @@ test "a value has to be within the repaired boundaries" {
     ("between -1 and 20", "−1"),
     ("between 20 and 30", "30"),
   )
-  expect refusal(question)
+  expect refusal_of("10-19 3; ask: {question}; 20-29 5")
     == "line 2: {value} is outside the boundaries, which run from 9.5 to 29.5"
 }
 

@@ -1,5 +1,6 @@
 // These tests run the real main on a simulated machine.
 import server/scenarios { CommandResult, main_host, read_file, run_command, write_file }
+import ./samples { spring_marks }
 
 const marks = "median: 27.5\n10-19 3\n20-29 5\n30-39 ?\n"
 
@@ -169,7 +170,6 @@ test "a wrong median is refused with the exact one, before its rounded value" wi
 }
 
 const questions = "--text --only questions"
-const spring_marks = "median: 47\n10-29 6\n30-39 10\n40-49 ?\n50-59 11\n60-69 9\n70-89 2\n"
 
 test "percentiles are worked from the finished table" with scenarios {
   with_tool(() => {

@@ -3,13 +3,7 @@ import ./fraction { whole }
 import ./lessons { Lesson }
 import ./problem
 import ./pupil
-import ./samples { Count, Sample, Width, number }
-
-// Takes lines with semicolons between them, and returns the refusal, or "" if there's none.
-fn refusal_of(lines: Str) -> Text {
-  _ = problem.solve(lines.replace(";", "\n")) catch e { return e.message }
-  ""
-}
+import ./samples { Count, Sample, Width, number, refusal_of, with_count }
 
 // The refusal of a count that works out to `root`, as it is with no suggestion.
 fn plain(root: Str) -> Text {
@@ -64,16 +58,20 @@ test "a count isn't suggested if its median wouldn't find it" {
 expect refusal_of("median: 28.33; {marks.replace("?", "5")}")
   == "these counts have a median of 85/3, not 28.33"
 
-// The lesson's table, with the count at `index` missing and this median.
-fn hiding(lesson: Lesson, index: Int, median: Str) -> Text {
-  var lines = Lesson { ..lesson, hide: none, is_upside_down: false }.text().lines().map(l => "{l}")
-  lines[index] = "{lines[index].cut_last(' ').0} ?"
-  "{lines.join("\n")}\nmedian: {median}"
+// The lesson's table with every count, and its rows first and in order.
+fn in_full(lesson: Lesson) -> Text {
+  Lesson { ..lesson, hide: none, is_upside_down: false }.text()
+}
+
+// A median that's near the lesson's own, and seldom fits it.
+fn nudged_median(lesson: Lesson, nudge: i8) -> Text {
+  exact(lesson.quartile(2).plus(lesson.width(0).times(whole(nudge)).over(whole(101))))
 }
 
 // Enters the median, and then any that's suggested. Returns whether one was.
-fn check_advice(lesson: Lesson, index: Int, median: Fraction) -> Bool {
-  (opening, rest) = refusal_of(hiding(lesson, index, exact(median))).cut_text(", but it has to be")
+fn check_advice(lesson: Lesson, index: Int, median: Str) -> Bool {
+  rows = in_full(lesson)
+  (opening, rest) = refusal_of(with_count(rows, index, "?", median)).cut_text(", but it has to be")
   suggestion = (rest else return false).cut_text(". A count of ").1
   root = number(opening.trim_prefix("the missing count works out to "))
   expect (suggestion is none) == root.is_below(number("-0.5"))
@@ -85,7 +83,8 @@ fn check_advice(lesson: Lesson, index: Int, median: Fraction) -> Bool {
 
   (to_enter, estimate) = written.cut_text(" ≈ ")
   expect (estimate is not none) == to_enter.has('/') and pupil.holds("{to_enter} = {written}")
-  expect "{problem.solve(hiding(lesson, index, to_enter)).data.classes[index].count}" == count
+  solved = problem.solve(with_count(rows, index, "?", to_enter))
+  expect "{solved.data.classes[index].count}" == count
   true
 }
 
@@ -94,8 +93,7 @@ test "a suggestion has the nearest count, and entering its median finds that cou
   pick: u8,
   nudge: i8,
 ) {
-  median = lesson.quartile(2).plus(lesson.width(0).times(whole(nudge)).over(whole(101)))
-  _ = check_advice(lesson, Int(pick) % lesson.size(), median)
+  _ = check_advice(lesson, Int(pick) % lesson.size(), nudged_median(lesson, nudge))
 }
 
 test "the same median is suggested with places, and is accepted with them" (
@@ -105,8 +103,8 @@ test "the same median is suggested with places, and is accepted with them" (
   places: Places,
 ) {
   index = Int(pick) % lesson.size()
-  median = lesson.quartile(2).plus(lesson.width(0).times(whole(nudge)).over(whole(101)))
-  text = hiding(lesson, index, exact(median))
+  rows = in_full(lesson)
+  text = with_count(rows, index, "?", nudged_median(lesson, nudge))
   (_, advice) = refusal_of(text).cut_text(". A count of ")
   (count, some(written)) = (advice else return).cut_text(" would give a median of ")
     else panic("a suggestion has a count and a median")
@@ -115,7 +113,7 @@ test "the same median is suggested with places, and is accepted with them" (
   expect refusal_of("{text}\nplaces: {places}").cut_text(" would give a median of ").1
     == if rounded.starts_with("≈") { "{to_enter} {rounded}" } else { "{to_enter}" }
 
-  solved = problem.solve("{hiding(lesson, index, to_enter)}\nplaces: {places}")
+  solved = problem.solve("{with_count(rows, index, "?", to_enter)}\nplaces: {places}")
   expect "{solved.data.classes[index].count}" == count
 }
 
@@ -126,9 +124,9 @@ test "if a refusal rounds a median, it also has one that's accepted as it's writ
   nudge: i8,
   places: Places,
 ) {
-  median = exact(lesson.quartile(2).plus(lesson.width(0).times(whole(nudge)).over(whole(101))))
+  median = nudged_median(lesson, nudge)
   text = match hide {
-    some(pick) => hiding(lesson, Int(pick) % lesson.size(), "M")
+    some(pick) => with_count(in_full(lesson), Int(pick) % lesson.size(), "?", "M")
     none => Lesson { ..lesson, hide: none }.text() + "\nmedian: M"
   }
 
@@ -149,7 +147,7 @@ test "the same holds for every small table, with a median at every eighth of a c
       classes.insert(index, (1, 1))
       lesson = Lesson { shape: Sample { start: 0, classes } }
       for eighths in 1..=24 {
-        if check_advice(lesson, index, whole(eighths).over(whole(8))) { suggestions += 1 }
+        if check_advice(lesson, index, exact(whole(eighths).over(whole(8)))) { suggestions += 1 }
       }
     }
   }

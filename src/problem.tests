@@ -1,11 +1,11 @@
 import ./fraction { whole }
 import ./lessons { Lesson }
 import ./numerals { exact }
-import ./samples { Sample }
+import ./samples { Sample, refusal_of, solving, with_count }
 
-// Takes lines with semicolons between them, and returns the finished counts or the refusal.
+// Returns the finished counts or the refusal.
 fn counts(lines: Str) -> Text {
-  problem = solve(lines.replace(";", "\n")) catch e { return e.message }
+  problem = solving(lines) catch e { return e.message }
   problem.data.classes.map(class => "{class.count}").join(" ")
 }
 
@@ -68,18 +68,11 @@ test "a given median has to be exact, however few places there are" {
 expect counts("places: 1; median: 10; 0-10 400; 10-20 401")
   == "these counts have a median of 4015/401 ≈ 10.0, not exactly 10"
 
-// The sample's lines, with one count hidden and a median given.
-fn hiding(sample: Sample, index: Int, median: Fraction) -> Text {
-  var rows = sample.rows()
-  rows[index] = "{rows[index].cut_last(' ').0} ?"
-  "median: {exact(median)};" + rows.join(";")
-}
-
 test "a hidden count is found again, unless any count would do" (sample: Sample, pick: u8) {
   data = sample.data()
   index = Int(pick) % data.classes.size
   median = quartiles.read_off(data, :median).value
-  found = counts(hiding(sample, index, median))
+  found = counts(with_count(sample.text(), index, "?", exact(median)))
   if median == data.classes[index].midpoint() {
     expect found.contains("every count above 0 gives")
   } else {
@@ -90,13 +83,11 @@ test "a hidden count is found again, unless any count would do" (sample: Sample,
 test "a median is refused only if no single count gives it" (sample: Sample, pick: u8, step: u8) {
   index = Int(pick) % sample.classes.size
   median = whole(2 * Int(sample.start) + Int(step) % 40).half()
-  found = counts(hiding(sample, index, median))
+  found = counts(with_count(sample.text(), index, "?", exact(median)))
   if found[0].is_digit() or found.contains("every count above 0 gives") { return }
 
   for count in 0..30 {
-    var rows = sample.rows()
-    rows[index] = "{rows[index].cut_last(' ').0} {count}"
-    expect not counts("median: {exact(median)};" + rows.join(";"))[0].is_digit()
+    expect not refusal_of(with_count(sample.text(), index, "{count}", exact(median))).is_empty()
   }
 }
 

@@ -2,6 +2,7 @@ import ./lessons { Lesson }
 import ./problem
 import ./quizzes { Quiz, short_quiz }
 import ./ruler { Mark, Ruler }
+import ./samples { spring_marks }
 import ./sections
 
 test "the values under the graphs are the answers in the working beside them" (lesson: Lesson) {
@@ -101,8 +102,6 @@ test "each section has its working beside its figure, and they're all on the pag
   }
 }
 
-const marks_table = "median: 47\n10-29 6\n30-39 10\n40-49 ?\n50-59 11\n60-69 9\n70-89 2\n"
-
 test "everyday questions fit on A4 beside the widest graph, and are numbered on" {
   asks = [
     "percentile 90",
@@ -111,7 +110,7 @@ test "everyday questions fit on A4 beside the widest graph, and are numbered on"
     "above 39.5",
     each("between 35 and 55", "between 31.1 and 60.5"),
   ]
-  solved = problem.solve(marks_table + asks.map(ask => "ask: {ask}\n").join(""))
+  solved = problem.solve(spring_marks + asks.map(ask => "ask: {ask}\n").join(""))
   page = Ruler.of_svg(svg(solved, sections.choose(solved, [])))
   expect page.page_corner().x == 297.0
   expect page.texts("section").last() == "Questions from the curve"
@@ -162,7 +161,7 @@ test "a question's labels have the ink and the numbers of its step" (lesson: Les
 }
 
 test "a rounded result is written alike under its graph and in the working" {
-  text = "{marks_table}ask: percentile 90\nplaces: 1"
+  text = "{spring_marks}ask: percentile 90\nplaces: 1"
   page = Ruler.of_svg(svg(problem.solve(text), [:histogram, :curves, :questions]))
   expect page.texts("tag") == ["Mode ≈ 46.2", "Q₁ = 36", "Median = 47", "Q₃ ≈ 58.1", "P90 ≈ 66.2"]
   expect page.texts("answer") == ["≈ 46.2", "= 36", "= 47", "≈ 58.1", "≈ 22.1", "≈ 66.2"]

@@ -1,7 +1,6 @@
 import ./lessons { Lesson }
 import ./pupil { Names, equations, evaluate, holds, lines_of }
-
-fn solving(lines: Str) -> Problem { problem.solve(lines.replace(";", "\n")) }
+import ./samples { solving }
 
 test "the repair and the missing count are worked in full" {
   all = steps_for(solving("median: 27.5; 10-19 3; 20-29 5; 30-39 ?"))
