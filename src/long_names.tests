@@ -1,18 +1,14 @@
 // Checks that the lettering stays on the page, even the teacher's own words, in any script.
 import ./lettering { Font }
-import ./problem
 import ./quizzes { Quiz }
-import ./ruler { Label, Ruler, are_apart }
+import ./ruler { Graph, Label, Ruler, are_apart }
 import ./sections { Section }
-import ./sheet
 
 const rows = "0-10 5\n10-20 8\n20-30 6\n30-40 3\nask: below 12\n"
 
-type Graph = Section where it is not :totals
-
 test "a long name without spaces is on the page under every graph" (graph: Graph) {
   name = "Time_taken_to_complete_mathematics_homework_on_an_average_school_night_in_minutes"
-  page = Ruler.of_svg(sheet.svg(problem.solve("{rows}variable: {name}"), [graph]))
+  page = Ruler.of_table("{rows}variable: {name}", [graph])
 
   // The last of these is the other axis's title.
   titles = page.marks(["axis"])
@@ -55,7 +51,7 @@ fn real_width(font: Font, text: Str) -> F64 {
 }
 
 fn lettering_on_page(text: Str, chosen: [Section]) -> List<Label> {
-  page = Ruler.of_svg(sheet.svg(problem.solve(text), chosen))
+  page = Ruler.of_table(text, chosen)
   corner = page.page_corner()
   labels = page.lettering_by((font, words) => real_width(font, words))
   for Label { box, .. } in labels {

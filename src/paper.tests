@@ -2,11 +2,8 @@
 // in the program's constants.
 import ./fraction { whole }
 import ./lessons { Lesson }
-import ./ruler { Ruler, touches }
+import ./ruler { Graph, Ruler, touches }
 import ./samples { number }
-import ./sections { Section }
-
-type Graph = Section where it is not :totals
 
 // The file gives each position to a thousandth of a millimetre.
 fn is_same_length(a: F64, b: F64) -> Bool { (a - b).abs() < 0.0011 }

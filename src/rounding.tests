@@ -1,16 +1,14 @@
 // Compares a sheet that has a `places` line with the exact one, which the other tests check.
 import ./graphs
 import ./numerals { Places }
-import ./problem { Problem }
+import ./problem
 import ./pupil { round_by_hand }
 import ./quizzes { Quiz }
 import ./ruler { Ruler }
 import ./sections { Section }
 import ./sheet
 
-fn exact_and_rounded(quiz: Quiz, places: Places) -> (Problem, Problem) {
-  (problem.solve(quiz.text()), problem.solve("places: {places}\n{quiz.text()}"))
-}
+fn with_places(quiz: Quiz, places: Places) -> Text { "places: {places}\n{quiz.text()}" }
 
 const result_names: List<Text> = ["Mode", "Q₁", "Median", "Q₃", "IQR", "Below", "Above", "Between"]
 
@@ -29,7 +27,7 @@ test "each result in the working is rounded from its exact value, and nothing el
   quiz: Quiz,
   places: Places,
 ) {
-  (exact, rounded) = exact_and_rounded(quiz, places)
+  (exact, rounded) = (problem.solve(quiz.text()), problem.solve(with_places(quiz, places)))
   expect sections.plain_text(rounded, Section.all)
     == sections.plain_text(exact, Section.all)
       .split('\n')
@@ -37,20 +35,12 @@ test "each result in the working is rounded from its exact value, and nothing el
       .join("\n")
 }
 
-fn page_of(solved: Problem, chosen: [Section]) -> Ruler { Ruler.of_svg(sheet.svg(solved, chosen)) }
-
-// The results in a page's working, as in "Q₃ ≈ 58.1".
-fn results_on(page: Ruler) -> List<Text> {
-  (names, values) = (page.texts("name"), page.texts("answer"))
-  List.filled_by(names.size, i => "{names[i]} {values[i]}")
-}
-
 test "a result has the same digits on its graph as in the working" (quiz: Quiz, places: Places) {
-  (exact, rounded) = exact_and_rounded(quiz, places)
   chosen: List<Section> = [:histogram, :curves, :questions]
-  (before, after) = (page_of(exact, chosen), page_of(rounded, chosen))
-  results = results_on(after)
-  expect results == results_on(before).map(result => corrected(result, places))
+  before = Ruler.of_table(quiz.text(), chosen)
+  after = Ruler.of_table(with_places(quiz, places), chosen)
+  results = after.results()
+  expect results == before.results().map(result => corrected(result, places))
   expect after.texts("tag") == before.texts("tag").map(tag => corrected(tag, places))
   expect after.texts("tag").all(tag => not tag.has(' ') or results.has(tag))
 }
@@ -59,8 +49,8 @@ test "a count beside a graph has the digits of its working, and a height h is ex
   quiz: Quiz,
   places: Places,
 ) {
-  page = page_of(exact_and_rounded(quiz, places).1, [:questions])
-  results = results_on(page)
+  page = Ruler.of_table(with_places(quiz, places), [:questions])
+  results = page.results()
   var expected = List<Text>()
   for i in 0..quiz.asks.size {
     for point in quiz.points(i) {
@@ -82,11 +72,12 @@ const plotted: List<Text> = [
 ]
 
 test "nothing is drawn from a rounded number" (quiz: Quiz, places: Places) {
-  (exact, rounded) = exact_and_rounded(quiz, places)
-  expect sheet.svg(rounded, [:totals, :polygon]) == sheet.svg(exact, [:totals, :polygon])
+  (exact, rounded) = (quiz.text(), with_places(quiz, places))
+  expect sheet.svg(problem.solve(rounded), [:totals, :polygon])
+    == sheet.svg(problem.solve(exact), [:totals, :polygon])
 
   chosen: List<Section> = [:histogram, :curves]
-  (before, after) = (page_of(exact, chosen), page_of(rounded, chosen))
+  (before, after) = (Ruler.of_table(exact, chosen), Ruler.of_table(rounded, chosen))
   for role in plotted + ["across", "up", "scale", "height"] {
     expect after.elements(role) == before.elements(role)
   }
@@ -94,7 +85,7 @@ test "nothing is drawn from a rounded number" (quiz: Quiz, places: Places) {
 
 // These graphs move sideways with the width of their labels, so they're read from their axes.
 test "nor is a question's construction" (quiz: Quiz, places: Places) {
-  solved = exact_and_rounded(quiz, places).1
+  solved = problem.solve(with_places(quiz, places))
   var corners = List.filled_by(quiz.asks.size, i => i).flat_map(i => quiz.points(i)).reversed()
   for graph in graphs.questions_of(solved.data, solved.answers, "Mark", places) {
     drawn = Ruler(graph)

@@ -8,17 +8,24 @@ import ./quizzes { short_quiz }
 import ./sections { Section }
 import ./sheet
 
+// A section that has a graph.
+pub type Graph = Section where it is not :totals
+
 pub type Ruler { svg: Text }
 
 pub fn Ruler.new(graph: Drawing) -> Ruler { Ruler { svg: graph.svg("") } }
 
 pub fn Ruler.of_svg(svg: Str) -> Ruler { Ruler { svg } }
 
-// Takes a lesson all the way from its text to one section of the sheet. It only has questions if
-// that section needs them.
+// Takes a table all the way from its text to these sections of the sheet.
+pub fn Ruler.of_table(text: Str, chosen: [Section]) -> Ruler {
+  Ruler { svg: sheet.svg(problem.solve(text), chosen) }
+}
+
+// The lesson only has questions if that section needs them.
 pub fn Ruler.of_lesson(lesson: Lesson, section: Section) -> Ruler {
   text = if section is :questions { short_quiz(lesson).text() } else { lesson.text() }
-  Ruler { svg: sheet.svg(problem.solve(text), [section]) }
+  Ruler.of_table(text, [section])
 }
 
 pub fn Ruler.elements(self, role: Str) -> List<Str> {
@@ -38,6 +45,12 @@ pub fn float(text: Str) -> F64 {
 
 pub fn Ruler.texts(self, role: Str) -> List<Text> {
   @elements(role).map(element => between(element, ">", "<"))
+}
+
+// The results in a page's working, as in "Q₃ ≈ 58.1".
+pub fn Ruler.results(self) -> List<Text> {
+  (names, values) = (@texts("name"), @texts("answer"))
+  List.filled_by(names.size, i => "{names[i]} {values[i]}")
 }
 
 pub fn Ruler.attributes(self, role: Str, name: Str) -> List<Text> {

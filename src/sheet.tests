@@ -6,9 +6,8 @@ import ./samples { spring_marks }
 import ./sections
 
 test "the values under the graphs are the answers in the working beside them" (lesson: Lesson) {
-  page = Ruler.of_svg(svg(problem.solve(lesson.text()), [:histogram, :curves]))
-  names = page.texts("name")
-  var answers = List.filled_by(names.size, i => "{names[i]} {page.texts("answer")[i]}")
+  page = Ruler.of_table(lesson.text(), [:histogram, :curves])
+  var answers = page.results()
   expect answers.pop() is some(last) and last.starts_with("IQR = ")
   expect page.texts("tag") == answers
 }
@@ -77,7 +76,7 @@ test "each cell on the sheet is in its own row, under its own heading" (lesson: 
 test "each section has its working beside its figure, and they're all on the page" (
   lesson: Lesson,
 ) {
-  page = Ruler.of_svg(svg(problem.solve(short_quiz(lesson).text()), Section.all))
+  page = Ruler.of_table(short_quiz(lesson).text(), Section.all)
   figure_roles = [
     "cell", "grid", "across", "up", "tag", "height", "estimate", "scale", "axis", "key",
   ]
@@ -118,9 +117,8 @@ test "everyday questions fit on A4 beside the widest graph, and are numbered on"
 }
 
 test "each question's step is beside its own graph, which has its numbers in its ink" (quiz: Quiz) {
-  whole_page = svg(problem.solve(quiz.text()), [:questions])
   roles = ["grid", "scale", "key", "tag", "height", "step", "prose", "term", "answer"]
-  marks = Ruler.of_svg(whole_page).marks(roles)
+  marks = Ruler.of_table(quiz.text(), [:questions]).marks(roles)
 
   // In the file, each graph begins with its grid, and is followed by its steps.
   var panels = List<List<Mark>>()
@@ -149,8 +147,7 @@ test "a question's labels have the ink and the numbers of its step" (lesson: Les
   inks = page.attributes("heading", "fill")[1..]
   expect page.attributes("level", "stroke") == [inks[0], inks[1], inks[2], inks[2]]
 
-  names = page.texts("name")
-  results = List.filled_by(names.size, i => "{names[i]} {page.texts("answer")[i]}")
+  results = page.results()
   expect page.texts("tag").has(results[0])
   heights = page.marks(["height", "estimate"]).map(mark => mark.text).join(" ").replace(" ≈ ", "≈")
   for result in results.filter(result => result.starts_with("Below ")) {
@@ -162,7 +159,7 @@ test "a question's labels have the ink and the numbers of its step" (lesson: Les
 
 test "a rounded result is written alike under its graph and in the working" {
   text = "{spring_marks}ask: percentile 90\nplaces: 1"
-  page = Ruler.of_svg(svg(problem.solve(text), [:histogram, :curves, :questions]))
+  page = Ruler.of_table(text, [:histogram, :curves, :questions])
   expect page.texts("tag") == ["Mode ≈ 46.2", "Q₁ = 36", "Median = 47", "Q₃ ≈ 58.1", "P90 ≈ 66.2"]
   expect page.texts("answer") == ["≈ 46.2", "= 36", "= 47", "≈ 58.1", "≈ 22.1", "≈ 66.2"]
 }
