@@ -1,5 +1,7 @@
+import server/scenarios { CommandResult, run_command }
 import ./entry
 import ./lessons { Lesson, Precision }
+import ./main { just_totals, printed, with_tool }
 import ./samples { number }
 
 // Takes classes with spaces between them, and returns their boundaries or the refusal.
@@ -198,4 +200,86 @@ test "with the gap given, a row that's dropped from the middle is always noticed
   found = repaired(classes.join(" "), "gap: {exact(lesson.gap())}")
   expect found.starts_with("line {dropped + 1}: the gap between ")
   expect found.ends_with(" is {exact(hole)}, but you gave a gap of {exact(lesson.gap())}")
+}
+
+test "a table of midpoints is worked with the gap that's given" with scenarios {
+  with_tool(() => {
+    expect printed(just_totals, "gap: 10\nmedian: 27.5\n10 4\n20 ?\n30 12\n40 4\n") == """
+      1. Repair the class boundaries
+         gap = 20 − 10 = 10
+         Move every limit outward by half of the gap. For 10:
+         lower = 10 − 5 = 5
+         upper = 10 + 5 = 15
+
+      2. Find the missing count
+         Call it x, so the total is 20 + x. The median, 27.5, is in the class 25–35, and the share of that class below it is:
+         share = (27.5 − 25) ÷ 10 = 0.25
+         Half of the total lies below the median: the earlier classes, and that share.
+         (20 + x) ÷ 2 = 4 + x + 0.25 × 12
+         20 + x = 14 + 2x
+         x = 6
+
+      3. Add up the counts
+         Running totals from the first class give the count below each upper boundary, and from the last class the count above each lower boundary. Both end at 4 + 6 + 12 + 4.
+         N = 26
+
+      """
+  })
+}
+
+test "a table of one class has no subtraction for its gap" with scenarios {
+  with_tool(() => {
+    expect printed(just_totals, "10-19 7\ngap: 1\n") == """
+      1. Repair the class boundaries
+         gap = 1
+         Move every limit outward by half of the gap. For 10–19:
+         lower = 10 − 0.5 = 9.5
+         upper = 19 + 0.5 = 19.5
+
+      2. Add up the counts
+         Running totals from the first class give the count below each upper boundary, and from the last class the count above each lower boundary. Both end at 7.
+         N = 7
+
+      """
+  })
+}
+
+test "a table without the gap that's given is refused" with scenarios {
+  with_tool(() => {
+    expect run_command(just_totals, input: "gap: 1\n10-19 3\n25-39 5\n") == CommandResult {
+      exit_code: 1,
+      stderr: "ogive: line 3: the gap between 10–19 and 25–39 is 6, but you gave a gap of 1\n",
+    }
+  })
+}
+
+test "a mistyped or repeated row is named where the gaps change" with scenarios {
+  with_tool(() => {
+    (input, gaps) = each(
+      (
+        "10-19 2\n20-29 3\n30-39 4\n40-50 1\n50-59 2\n",
+        "1 between 30–39 and 40–50, but 0 between 40–50 and 50–59",
+      ),
+      ("0 4\n1 7\n2 9\n3 5\n3 5\n4 1\n", "1 between 2 and 3, but 0 between 3 and 3"),
+      (
+        "30-39 4\n10-20 2\n40-49 2\n20-29 3\n",
+        "0 between 10–20 and 20–29, but 1 between 20–29 and 30–39",
+      ),
+    )
+    expect run_command(just_totals, input: input) == CommandResult {
+      exit_code: 1,
+      stderr: "ogive: line 4: the gaps differ: {gaps}. Check the limits, or if a class was left "
+        + "out, add it with a count of 0\n",
+    }
+  })
+}
+
+test "a gap that only the guess refuses is named in a line to add" with scenarios {
+  with_tool(() => {
+    input = each("1.40-1.54 3\n1.60-1.64 5\n", "1.50-1.54 3\n1.60-1.74 5\n")
+    ended = run_command(just_totals, input: input)
+    expect ended.exit_code == 1 and ended.stdout == ""
+    expect ended.stderr.ends_with(". If no class is missing, add the line gap: 0.06\n")
+    expect run_command(just_totals, input: "{input}gap: 0.06\n").exit_code == 0
+  })
 }

@@ -1,5 +1,7 @@
 // Writes the same lines with every mixture of endings, and compares them with plain LF.
+import server/scenarios { CommandResult, run_command }
 import ./entry
+import ./main { just_totals, printed, with_tool }
 import ./problem
 import ./quizzes { Quiz }
 import ./sections { Section }
@@ -42,4 +44,32 @@ test "each ending counts as one line, even when there's nothing before the next"
 test "nothing else ends a line" {
   between = each("\t", "\u{0}", "\u{1c}", "\u{1e}", "\u{a0}", "Å", "…", "\u{2027}", "\u{202a}")
   expect entry.parse("title: a{between}b\n0-10 5").title == "a{between}b"
+}
+
+test "no row is lost after a comment or a title, however its line ends" with scenarios {
+  with_tool(() => {
+    input = each(
+      "# Year 9\r0-10 5\n10-20 6\n20-30 4\n",
+      "title: Year 9\u{2028}0-10 5\r10-20 6\r\n# the last\u{b}20-30 4\r",
+    )
+    expect printed(just_totals, input) == """
+      1. Check the class boundaries
+         There are no gaps to close, so the limits are already the boundaries.
+
+      2. Add up the counts
+         Running totals from the first class give the count below each upper boundary, and from the last class the count above each lower boundary. Both end at 5 + 6 + 4.
+         N = 15
+
+      """
+  })
+}
+
+test "a refusal counts lines that end in different ways" with scenarios {
+  with_tool(() => {
+    input = "# Year 9\r0-10 5\r\n10-20 6\u{2029}20-30 four\n"
+    expect run_command(just_totals, input: input) == CommandResult {
+      exit_code: 1,
+      stderr: "ogive: line 4: a count has to be a whole number, 0 or more, or ? if it's missing\n",
+    }
+  })
 }

@@ -4,168 +4,35 @@ import ./samples { spring_marks }
 
 const marks = "median: 27.5\n10-19 3\n20-29 5\n30-39 ?\n"
 
-fn with_tool(scene: fn()) {
+pub const just_totals = "--text --only totals"
+
+pub fn with_tool(scene: fn()) {
   scenarios.run(main, autostart: false, files: [("marks", marks), ("old", "kept")], scene)
+}
+
+// Runs the command, which has to succeed, and returns what it printed.
+pub fn printed(options: Str, input: Str) -> Text {
+  ended = run_command(options, input: input)
+  expect ended.exit_code == 0
+  ended.stdout
 }
 
 test "a table comes from a file or standard input, and is printed or saved" with scenarios {
   with_tool(() => {
-    printed = run_command("marks")
-    expect printed.stdout.starts_with("<svg ") and printed.stdout.ends_with("</svg>\n")
-    expect printed.stdout.contains(">x = 6<") and printed.stdout.contains(">= 27.5<")
-    expect run_command("", input: marks) == printed
+    ended = run_command("marks")
+    expect ended.stdout.starts_with("<svg ") and ended.stdout.ends_with("</svg>\n")
+    expect ended.stdout.contains(">x = 6<") and ended.stdout.contains(">= 27.5<")
+    expect run_command("", input: marks) == ended
     expect run_command("marks -o sheet") == CommandResult {}
-    expect read_file("sheet") == printed.stdout
+    expect read_file("sheet") == ended.stdout
   })
 }
 
 test "--text prints the working, and --only chooses sections" with scenarios {
   with_tool(() => {
-    printed = run_command("marks --text --only curves --only histogram").stdout
-    expect printed.starts_with("1. Find the heights of the bars\n")
-    expect printed.contains("IQR") and not printed.contains("midpoints")
-  })
-}
-
-const totals = "--text --only totals"
-
-test "no row is lost after a comment or a title, however its line ends" with scenarios {
-  with_tool(() => {
-    input = each(
-      "# Year 9\r0-10 5\n10-20 6\n20-30 4\n",
-      "title: Year 9\u{2028}0-10 5\r10-20 6\r\n# the last\u{b}20-30 4\r",
-    )
-    ended = run_command(totals, input: input)
-    expect ended.exit_code == 0
-    expect ended.stdout == """
-      1. Check the class boundaries
-         There are no gaps to close, so the limits are already the boundaries.
-
-      2. Add up the counts
-         Running totals from the first class give the count below each upper boundary, and from the last class the count above each lower boundary. Both end at 5 + 6 + 4.
-         N = 15
-
-      """
-  })
-}
-
-test "a refusal counts lines that end in different ways" with scenarios {
-  with_tool(() => {
-    input = "# Year 9\r0-10 5\r\n10-20 6\u{2029}20-30 four\n"
-    expect run_command(totals, input: input) == CommandResult {
-      exit_code: 1,
-      stderr: "ogive: line 4: a count has to be a whole number, 0 or more, or ? if it's missing\n",
-    }
-  })
-}
-
-test "a table of midpoints is worked with the gap that's given" with scenarios {
-  with_tool(() => {
-    ended = run_command(totals, input: "gap: 10\nmedian: 27.5\n10 4\n20 ?\n30 12\n40 4\n")
-    expect ended.exit_code == 0
-    expect ended.stdout == """
-      1. Repair the class boundaries
-         gap = 20 − 10 = 10
-         Move every limit outward by half of the gap. For 10:
-         lower = 10 − 5 = 5
-         upper = 10 + 5 = 15
-
-      2. Find the missing count
-         Call it x, so the total is 20 + x. The median, 27.5, is in the class 25–35, and the share of that class below it is:
-         share = (27.5 − 25) ÷ 10 = 0.25
-         Half of the total lies below the median: the earlier classes, and that share.
-         (20 + x) ÷ 2 = 4 + x + 0.25 × 12
-         20 + x = 14 + 2x
-         x = 6
-
-      3. Add up the counts
-         Running totals from the first class give the count below each upper boundary, and from the last class the count above each lower boundary. Both end at 4 + 6 + 12 + 4.
-         N = 26
-
-      """
-  })
-}
-
-test "a table of one class has no subtraction for its gap" with scenarios {
-  with_tool(() => {
-    ended = run_command(totals, input: "10-19 7\ngap: 1\n")
-    expect ended.exit_code == 0
-    expect ended.stdout == """
-      1. Repair the class boundaries
-         gap = 1
-         Move every limit outward by half of the gap. For 10–19:
-         lower = 10 − 0.5 = 9.5
-         upper = 19 + 0.5 = 19.5
-
-      2. Add up the counts
-         Running totals from the first class give the count below each upper boundary, and from the last class the count above each lower boundary. Both end at 7.
-         N = 7
-
-      """
-  })
-}
-
-test "a table without the gap that's given is refused" with scenarios {
-  with_tool(() => {
-    expect run_command(totals, input: "gap: 1\n10-19 3\n25-39 5\n") == CommandResult {
-      exit_code: 1,
-      stderr: "ogive: line 3: the gap between 10–19 and 25–39 is 6, but you gave a gap of 1\n",
-    }
-  })
-}
-
-test "a mistyped or repeated row is named where the gaps change" with scenarios {
-  with_tool(() => {
-    (input, gaps) = each(
-      (
-        "10-19 2\n20-29 3\n30-39 4\n40-50 1\n50-59 2\n",
-        "1 between 30–39 and 40–50, but 0 between 40–50 and 50–59",
-      ),
-      ("0 4\n1 7\n2 9\n3 5\n3 5\n4 1\n", "1 between 2 and 3, but 0 between 3 and 3"),
-      (
-        "30-39 4\n10-20 2\n40-49 2\n20-29 3\n",
-        "0 between 10–20 and 20–29, but 1 between 20–29 and 30–39",
-      ),
-    )
-    expect run_command(totals, input: input) == CommandResult {
-      exit_code: 1,
-      stderr: "ogive: line 4: the gaps differ: {gaps}. Check the limits, or if a class was left "
-        + "out, add it with a count of 0\n",
-    }
-  })
-}
-
-test "a gap that only the guess refuses is named in a line to add" with scenarios {
-  with_tool(() => {
-    input = each("1.40-1.54 3\n1.60-1.64 5\n", "1.50-1.54 3\n1.60-1.74 5\n")
-    ended = run_command(totals, input: input)
-    expect ended.exit_code == 1 and ended.stdout == ""
-    expect ended.stderr.ends_with(". If no class is missing, add the line gap: 0.06\n")
-    expect run_command(totals, input: "{input}gap: 0.06\n").exit_code == 0
-  })
-}
-
-test "a rounded median is refused, and the one that's suggested is accepted" with scenarios {
-  with_tool(() => {
-    rows = "0-10 5\n10-20 ?\n20-30 18\n30-40 15\n40-50 7\n"
-    (rounded, median, count) =
-      each(("28.33", "85/3", 5), ("26.25", "235/9", 13), ("29.8", "535/18", 0))
-    ended = run_command(totals, input: "median: {rounded}\n{rows}")
-    expect ended.exit_code == 1 and ended.stdout == ""
-    expect ended.stderr.contains(". A count of {count} would give a median of {median} ≈ ")
-    expect run_command(totals, input: "median: {median}\n{rows}").stdout.contains(" x = {count}\n")
-  })
-}
-
-test "a wrong median is refused with the exact one, before its rounded value" with scenarios {
-  with_tool(() => {
-    (rows, given, ending) = each(
-      ("10-20 3\n20-30 3\n30-40 5", "28.3", "85/3 ≈ 28.3, not exactly 28.3"),
-      ("10-20 3\n20-30 3\n30-40 5", "30", "85/3 ≈ 28.3, not 30"),
-      ("0-10 3\n10-20 8\n20-30 2", "15", "14.375 ≈ 14.4, not 15"),
-    )
-    expect run_command(totals, input: "{rows}\nplaces: 1\nmedian: {given}\n")
-      == CommandResult { exit_code: 1, stderr: "ogive: these counts have a median of {ending}\n" }
+    working = run_command("marks --text --only curves --only histogram").stdout
+    expect working.starts_with("1. Find the heights of the bars\n")
+    expect working.contains("IQR") and not working.contains("midpoints")
   })
 }
 
@@ -353,7 +220,7 @@ test "the questions come last, and are numbered on from the sections before" wit
 
 test "a bad question refuses the table, even if its section is left out" with scenarios {
   with_tool(() => {
-    options = each(totals, questions, "")
+    options = each(just_totals, questions, "")
     expect run_command(options, input: "{spring_marks}ask: above 90\n") == CommandResult {
       exit_code: 1,
       stderr: "ogive: line 8: 90 is outside the boundaries, which run from 9.5 to 89.5\n",

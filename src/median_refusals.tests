@@ -1,6 +1,8 @@
+import server/scenarios { CommandResult, run_command }
 import ./entry
 import ./fraction { whole }
 import ./lessons { Lesson }
+import ./main { just_totals, with_tool }
 import ./problem
 import ./pupil
 import ./samples { Count, Sample, Width, number, refusal_of, with_count }
@@ -153,4 +155,29 @@ test "the same holds for every small table, with a median at every eighth of a c
   }
 
   expect suggestions > 0
+}
+
+test "a rounded median is refused, and the one that's suggested is accepted" with scenarios {
+  with_tool(() => {
+    rows = "0-10 5\n10-20 ?\n20-30 18\n30-40 15\n40-50 7\n"
+    (rounded, median, count) =
+      each(("28.33", "85/3", 5), ("26.25", "235/9", 13), ("29.8", "535/18", 0))
+    ended = run_command(just_totals, input: "median: {rounded}\n{rows}")
+    expect ended.exit_code == 1 and ended.stdout == ""
+    expect ended.stderr.contains(". A count of {count} would give a median of {median} ≈ ")
+    expect run_command(just_totals, input: "median: {median}\n{rows}").stdout
+      .contains(" x = {count}\n")
+  })
+}
+
+test "a wrong median is refused with the exact one, before its rounded value" with scenarios {
+  with_tool(() => {
+    (rows, given, ending) = each(
+      ("10-20 3\n20-30 3\n30-40 5", "28.3", "85/3 ≈ 28.3, not exactly 28.3"),
+      ("10-20 3\n20-30 3\n30-40 5", "30", "85/3 ≈ 28.3, not 30"),
+      ("0-10 3\n10-20 8\n20-30 2", "15", "14.375 ≈ 14.4, not 15"),
+    )
+    expect run_command(just_totals, input: "{rows}\nplaces: 1\nmedian: {given}\n")
+      == CommandResult { exit_code: 1, stderr: "ogive: these counts have a median of {ending}\n" }
+  })
 }
