@@ -114,7 +114,7 @@ pub proof fn is_lowest(top: Int, bottom: Int, other_top: Int, other_bottom: Int)
   }
 }
 
-test "it agrees with the library's gcd" (a: Nat, b: Nat, common: Nat) {
+test "the greatest common divisor agrees with the library's" (a: Nat, b: Nat, common: Nat) {
   expect greatest_common(a, b) == a.gcd(b)
   expect greatest_common(a.mul(common), b.mul(common)) == a.gcd(b).mul(common)
 }

@@ -11,7 +11,7 @@ expect described(each("10-19 7", "10 - 19, 7", "10–19\t7", "10 to 19 | 7", "10
 expect described(each("-10--5 2", "-10 to -5 2", "−10 - −5 2")) == "−10 to −5: 2"
 expect described("\u{feff}# Shoes\r\n\r\n3 1\r\n3.5-4.5 ?\r\n5-6 x") == "3: 1, 3.5–4.5: ?, 5–6: ?"
 
-test "settings" {
+test "a setting is read in capitals or not, and with spaces around its colon" {
   entry = parse("Title: Test 2: marks\nvariable : Mark\n0-10 4\nmedian: 5\nGap : 20/2")
   expect entry.title == "Test 2: marks"
   expect entry.variable == "Mark"
@@ -51,7 +51,7 @@ test "places is a whole number from 0 to 6, and can be left out" {
   expect parse("0-9 1").places is none
 }
 
-test "any other number of places is refused" {
+test "places that aren't a whole number from 0 to 6 are refused" {
   value = each("7", "-1", "-0", "+1", "1.5", "1.0", "2/2", "", "one", "1 dp", "1 2", "9".repeat(30))
   expect described("0-9 1\nplaces: {value}")
     == "line 2: the number of places has to be a whole number from 0 to 6"

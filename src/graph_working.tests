@@ -178,7 +178,7 @@ test "the working says how far the curve is level at a quartile" (
 }
 
 // A generated table is seldom level at a quartile, but many of these are.
-test "the same, for every table of five small counts" {
+test "the working says how far the curve is level, in every table of five small counts" {
   for digits in 1..243 {
     classes = List<(Width, Count)>.filled_by(5, i => (2, digits / 3.pow(i) % 3))
     lesson = Lesson { shape: Sample { start: 0, classes }, has_gaps: true }

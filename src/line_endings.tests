@@ -41,7 +41,7 @@ test "each ending counts as one line, even when there's nothing before the next"
   expect rows.map(row => row.line_number) == [1, if is_one_ending { 2 } else { 3 }]
 }
 
-test "nothing else ends a line" {
+test "only the eight endings end a line" {
   between = each("\t", "\u{0}", "\u{1c}", "\u{1e}", "\u{a0}", "Å", "…", "\u{2027}", "\u{202a}")
   expect entry.parse("title: a{between}b\n0-10 5").title == "a{between}b"
 }

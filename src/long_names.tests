@@ -104,7 +104,7 @@ test "any name is whole, on the page and covers nothing" (runs: Runs, graph: Gra
   expect_whole_and_clear(name, rows, graph)
 }
 
-test "and so is one that's all in one letter, under a narrow graph or the widest" {
+test "a name of one repeated letter is whole and clear, under a narrow graph or the widest" {
   name = "{each(Glyph.all).letter}".repeat(300)
   expect_whole_and_clear(name, each(rows, "0-8 1\n8-16 2"), :histogram)
 }

@@ -37,7 +37,8 @@ test "a table that's refused leaves the output file alone" with scenarios {
   })
 }
 
-test "files that can't be read or written" with scenarios {
+test "a file that can't be read, or is the table, exits with 2, and a failed write with 3"
+    with scenarios {
   with_tool(() => {
     expect run_command("x")
       == CommandResult { exit_code: 2, stderr: "ogive: \"x\": no such file or folder\n" }
@@ -50,8 +51,7 @@ test "files that can't be read or written" with scenarios {
   })
 }
 
-test "whatever is wrong with the output, and wherever the table is from, it exits with 3"
-    with scenarios {
+test "output that can't be written exits with 3, wherever the table is from" with scenarios {
   with_tool(() => {
     main_host().edit_disk(disk => { disk.denied = ["closed"] })
     out = each("nowhere/sheet", "old/sheet", ".", "closed", "n".repeat(300))

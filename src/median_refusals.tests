@@ -98,7 +98,7 @@ test "a suggestion has the nearest count, and entering its median finds that cou
   _ = check_advice(lesson, Int(pick) % lesson.size(), nudged_median(lesson, nudge))
 }
 
-test "the same median is suggested with places, and is accepted with them" (
+test "places don't change the median that's suggested, and it's accepted with them" (
   lesson: Lesson,
   pick: u8,
   nudge: i8,
@@ -139,8 +139,9 @@ test "if a refusal rounds a median, it also has one that's accepted as it's writ
   expect refusal.words().any(word => refusal_of(with_places.replace("M", word)).is_empty())
 }
 
-// Small counts make halves, empty classes and level curves common.
-test "the same holds for every small table, with a median at every eighth of a class" {
+// The median is tried at every eighth of a class. Small counts make halves, empty classes and level
+// curves common.
+test "in every small table, entering a suggested median finds the nearest count" {
   index = each(0..=2)
   var suggestions = 0
   for first in 0..=3 {

@@ -72,7 +72,7 @@ test "a result is rounded as it is by hand" (top: i32, bottom: u16, places: Plac
 }
 
 // A generated value is seldom a half, but many of these are.
-test "the same, for every small decimal" {
+test "every small decimal is rounded as it is by hand" {
   places = each(0..=6)
   for top in -1100..=1100 {
     value = of(top, 10.pow(places + 2))

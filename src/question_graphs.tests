@@ -75,7 +75,9 @@ test "a construction goes from one axis to the curve, and on to an arrow at the 
   }
 }
 
-test "both ends lead to their own numbers, in an ink that only their question has" (quiz: Quiz) {
+test "a construction's ends lead to their own numbers, in an ink that only their question has" (
+  quiz: Quiz,
+) {
   for graph, drawn in graphs_for(quiz.text()) {
     wanted = wanted_on(quiz, graph)
     inks = drawn.attributes("level", "stroke")
@@ -195,7 +197,9 @@ fn CloseAsk.line(self) -> Text {
   }
 }
 
-test "and so can those that share a line, or part of one, or nearly do" (asks: [CloseAsk; 3]) {
+test "questions that share a line, or part of one, or nearly do, can all be seen" (
+  asks: [CloseAsk; 3],
+) {
   counts = each((250, 0), (250, 4), (0, 0))
   rows = "0-10 {counts.0}\n10-30 {counts.1}\n30-30.01 500\n30.01-40 250\n"
   expect_every_line_seen(graphs_for(rows + asks.map(ask => ask.line()).join("\n"))[0])
@@ -220,11 +224,14 @@ test "no label covers another, a line or a point" (quiz: Quiz) {
   for drawn in graphs_for(quiz.text()) { expect_nothing_covered(drawn) }
 }
 
-test "nor when the results are rounded" (quiz: Quiz, places: Places) {
+test "no label covers anything when the questions' results are rounded" (
+  quiz: Quiz,
+  places: Places,
+) {
   for drawn in graphs_for("{quiz.text()}\nplaces: {places}") { expect_nothing_covered(drawn) }
 }
 
-test "nor when the questions are the same or close together, or at an edge" {
+test "no label covers anything when the questions are the same, close together or at an edge" {
   rows = each(
     "0-30 7\n30-60 20",
     "0-1 900\n1-60 1",

@@ -162,7 +162,7 @@ test "counts are worked in the order asked, and the gap doesn't move a value" wi
   })
 }
 
-test "questions on a level curve, and on the outer boundaries" with scenarios {
+test "questions are worked on a level curve, and on the outer boundaries" with scenarios {
   with_tool(() => {
     input = "0-10 4\n10-20 0\n20-30 6\nask: top 60%\nask: below 15\nAsk: Between 0 and 30\n"
     expect printed(just_questions, input) == """
@@ -195,7 +195,7 @@ test "questions on a level curve, and on the outer boundaries" with scenarios {
   })
 }
 
-test "questions with fractions and negative numbers" with scenarios {
+test "questions are worked with fractions and negative numbers" with scenarios {
   with_tool(() => {
     input = "-10 to -4 4\n-4 to 2 5\n2-5 2\nask: percentile 100/3\nask: between -8 and 1/3\n"
     expect printed(just_questions, input) == """

@@ -84,7 +84,7 @@ test "nothing is drawn from a rounded number" (quiz: Quiz, places: Places) {
 }
 
 // These graphs move sideways with the width of their labels, so they're read from their axes.
-test "nor is a question's construction" (quiz: Quiz, places: Places) {
+test "a question's construction isn't drawn from a rounded number" (quiz: Quiz, places: Places) {
   solved = problem.solve(with_places(quiz, places))
   var corners = List.filled_by(quiz.asks.size, i => i).flat_map(i => quiz.points(i)).reversed()
   for graph in graphs.questions_of(solved.data, solved.answers, "Mark", places) {

@@ -35,7 +35,7 @@ test "an axis covers its values, fits the paper, and uses a good part of it" (
   expect exact(scale.unit.value()).trim_chars(ascii_set("0.")) is "1" | "2" | "5"
 }
 
-test "no larger scale would fit" (start: i16, length: u16, divisor: u8, anchor: i8) {
+test "an axis has the largest scale that fits" (start: i16, length: u16, divisor: u8, anchor: i8) {
   low = whole(start).over(whole(Int(divisor) + 1))
   high = low.plus(whole(Int(length) + 1).over(whole(Int(divisor) + 1)))
   zero = whole(anchor).half()

@@ -24,7 +24,7 @@ test "the repair and the missing count are worked in full" {
     """
 }
 
-test "x may be on both sides" {
+test "the missing count is worked when x is on both sides of its equation" {
   below = steps_for(solving("median: 14; 0-10 ?; 10-20 5; 20-30 2"))[1].plain_text(2)
   expect below.ends_with("(7 + x) ÷ 2 = x + 0.4 × 5\n   7 + x = 4 + 2x\n   x = 3\n")
   within = steps_for(solving("median: 14; 0-10 3; 10-20 ?; 20-30 2"))[1].plain_text(2)
@@ -79,7 +79,7 @@ test "the counts that are added up are the table's" (lesson: Lesson) {
   expect equations(step) == ["N = {lesson.total()}"]
 }
 
-test "the finished table" {
+test "the finished table shows a missing count as x, with its value" {
   all = columns(solving("median: 27.5; 10-19 3; 20-29 5; 30-39 ?"))
   expect all.map(column => column.cells[2]).join("|") == "30–39|29.5–39.5|10|x = 6|14|6"
 }
