@@ -1,5 +1,7 @@
+import server/scenarios { write_file }
 import ./fraction { whole }
 import ./lessons { Lesson }
+import ./main { printed, with_tool }
 import ./problem
 import ./pupil { Names, equations, evaluate, holds, lines_of }
 import ./samples { Count, Sample, Width, number, table_of }
@@ -184,4 +186,97 @@ test "the working says how far the curve is level, in every table of five small 
     lesson = Lesson { shape: Sample { start: 0, classes }, has_gaps: true }
     for quartile in Quartile.all { expect_level_noted(lesson, quartile) }
   }
+}
+
+test "the polygon is worked from a file whose rows are untidy and out of order" with scenarios {
+  with_tool(() => {
+    write_file("times.csv", "\u{feff}# Minutes\n25-40;6\n0 to 10,4\n10–25 | 10\n")
+    expect printed("times.csv --text --only polygon", "") == """
+      1. Find the midpoints
+         Plot the height of each bar at the middle of its class.
+         (0 + 10) ÷ 2 = 5, so plot (5, 0.4)
+         (10 + 25) ÷ 2 = 17.5, so plot (17.5, 2/3)
+         (25 + 40) ÷ 2 = 32.5, so plot (32.5, 0.4)
+
+      2. Close the polygon
+         Add an empty class at each end, as wide as its neighbour, and join up the points.
+         5 − 10 = −5, so plot (−5, 0)
+         32.5 + 15 = 47.5, so plot (47.5, 0)
+
+      """
+  })
+}
+
+test "each of two modes is worked, and tied neighbours make one bar" with scenarios {
+  with_tool(() => {
+    expect printed("--text --only histogram", "0-10 7\n10-20 7\n20-30 2\n30-40 7\n") == """
+      1. Find the heights of the bars
+         Every class is 10 wide, so a bar's height can be its count.
+
+      2. Construct mode 1 of 2
+         Bars of the same height make one tallest bar, 0–20. Join each top corner to the top of the neighbour opposite, and go down from where the lines cross.
+         The bar starts at L, is w wide, and stands a and b above its neighbours.
+         a = 7 − 0 = 7
+         b = 7 − 2 = 5
+         Mode = L + a ÷ (a + b) × w
+           = 0 + 7 ÷ (7 + 5) × 20
+         Mode = 35/3 ≈ 11.67
+
+      3. Construct mode 2 of 2
+         One of the tallest bars is 30–40. Join each top corner to the top of the neighbour opposite, and go down from where the lines cross.
+         The bar starts at L, is w wide, and stands a and b above its neighbours.
+         a = 7 − 2 = 5
+         b = 7 − 0 = 7
+         Mode = L + a ÷ (a + b) × w
+           = 30 + 5 ÷ (5 + 7) × 10
+         Mode = 205/6 ≈ 34.17
+
+      """
+  })
+}
+
+test "bars of one height have no mode, though their counts differ" with scenarios {
+  with_tool(() => {
+    expect printed("--text --only histogram", "0-10 3\n10-30 6\n") == """
+      1. Find the heights of the bars
+         The widths differ, so height = count ÷ width. Then each bar's area is its count.
+         0–10: height = 3 ÷ 10 = 0.3
+         10–30: height = 6 ÷ 20 = 0.3
+
+      2. Look for the mode
+         All the bars are equally tall, so there is no mode.
+
+      """
+  })
+}
+
+test "the quartiles are worked on a curve that's level at the median" with scenarios {
+  with_tool(() => {
+    expect printed("--text --only curves", "0-10 4\n10-20 0\n20-30 3\n30-40 1\n") == """
+      1. Join the running totals with a ruler
+         Go across at a height h to the rising curve, then down. The class that you reach starts at L, is w wide, and has a count of f, with F below it.
+         value = L + (h − F) ÷ f × w
+
+      2. Construct the lower quartile
+         h = N/4 = 2 is reached in 0–10.
+         Q₁ = 0 + (2 − 0) ÷ 4 × 10
+         Q₁ = 5
+
+      3. Construct the median
+         h = N/2 = 4 is reached in 0–10. The two curves cross here.
+         Median = 0 + (4 − 0) ÷ 4 × 10
+         Median = 10
+         The curve stays level as far as 20. Its first point is taken.
+
+      4. Construct the upper quartile
+         h = 3N/4 = 6 is reached in 20–30.
+         Q₃ = 20 + (6 − 4) ÷ 3 × 10
+         Q₃ = 80/3 ≈ 26.67
+
+      5. Find the interquartile range
+         Q₃ − Q₁ = (80/3) − 5
+         IQR = 65/3 ≈ 21.67
+
+      """
+  })
 }

@@ -29,6 +29,25 @@ test "a table comes from a file or standard input, and is printed or saved" with
   })
 }
 
+const three_classes = "10-19 3\n20-29 5\n30-39 6\n"
+
+test "--out that names the table is refused, and the table is kept" with scenarios {
+  with_tool(() => {
+    write_file("marks.txt", three_classes)
+    expect run_command("marks.txt --out marks.txt")
+      == CommandResult { exit_code: 2, stderr: "ogive: --out would overwrite the table\n" }
+    expect read_file("marks.txt") == three_classes
+  })
+}
+
+test "--text with --out saves the working that would have been printed" with scenarios {
+  with_tool(() => {
+    write_file("marks.txt", three_classes)
+    expect run_command("marks.txt --text --out working.txt") == CommandResult {}
+    expect read_file("working.txt") == printed("marks.txt --text", "")
+  })
+}
+
 test "a table that's refused leaves the output file alone" with scenarios {
   with_tool(() => {
     expect run_command("-o old", input: "0-10 1\n5-15 1")

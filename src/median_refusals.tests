@@ -182,3 +182,24 @@ test "a wrong median is refused with the exact one, before its rounded value" wi
       == CommandResult { exit_code: 1, stderr: "ogive: these counts have a median of {ending}\n" }
   })
 }
+
+test "a median that any count would give is refused" with scenarios {
+  with_tool(() => {
+    expect run_command("--text", input: "median: 15\n0-10 4\n10-20 ?\n20-30 4\n") == CommandResult {
+      exit_code: 1,
+      stderr: "ogive: the missing count can't be found, since every count above 0 gives a median "
+        + "of 15\n",
+    }
+  })
+}
+
+test "a median at the far end of a level curve is refused, with where it's read" with scenarios {
+  with_tool(() => {
+    input = "places: 0\nmedian: 19.5\n0-9 4\n10-19 ?\n20-29 4\n"
+    expect run_command("--text", input: input) == CommandResult {
+      exit_code: 1,
+      stderr: "ogive: the missing count works out to 0, but the curve is then level from 9.5 to "
+        + "19.5, and the median is read at ≈ 10\n",
+    }
+  })
+}
