@@ -1,19 +1,13 @@
 # ogive
 
-Draws worked graphs from a grouped frequency table, for teaching. It repairs the class boundaries, solves for a missing count, and makes one SVG sheet with a histogram, a frequency polygon, and the rising and falling cumulative curves. Dashed ruler constructions find the mode, the median and the quartiles, with the arithmetic beside them, step by step, in exact fractions. It also answers your own questions from the curve, such as how many scored above 55.
+ogive is a command for mathematics teachers. You give it a grouped frequency table, and it makes a worked sheet, as an SVG picture that you can open in a browser or print. The sheet has a histogram, a frequency polygon, and the rising and falling cumulative curves, all on squared paper. Dashed ruler constructions find the mode, the median and the quartiles, and the arithmetic is written beside them, step by step, in exact fractions.
 
-## Running it
-Build it with `stet build`, which writes tmp/main. Then:
+It closes the gaps between classes such as 10-29 and 30-39, and it can work out one missing count from the median. It can also answer your own questions from the curve, such as how many scored above 55.
 
-    tmp/main examples/marks.txt --out marks.svg
-    tmp/main examples/heights.txt --only curves > curves.svg
-    printf '0-10 10\n10-15 15\n15-35 40\n' | tmp/main --text
+## Making a sheet
+Write your table in a text file, with a class and its count on each line. This one is examples/marks.txt:
 
-`--only` keeps one section, and can be repeated: `totals`, `histogram`, `polygon`, `curves` or `questions`. `--text` gives just the working, as plain text. The SVG is measured in millimetres, so at 100% its squares are real centimetres. The whole sheet is long, but one section usually fits on A4 on its side, unless it has many questions.
-
-It exits with 1 if the table is refused or has no questions for `--only questions`, with 2 for a wrong option, a file that can't be read or an `--out` that would overwrite the table, and with 3 if the output can't be written.
-
-## Writing a table
+    # Whole-number classes with gaps, unequal widths, and a missing count.
     title: Marks in the spring test
     variable: Mark
     median: 47
@@ -25,6 +19,66 @@ It exits with 1 if the table is refused or has no questions for `--only question
     60-69   9
     70-89   2
 
+From the top of this project, build the program and then give it the table:
+
+    stet build
+    tmp/main examples/marks.txt --out tmp/marks.svg
+
+The second command prints nothing, and saves the sheet as tmp/marks.svg. Printed at 100%, its squares are real centimetres. To read the working for the curves without the pictures, run:
+
+    tmp/main examples/marks.txt --text --only curves
+
+It finds that the missing count is 12, so that the total N is 50, and prints:
+
+    1. Join the running totals with a ruler
+       Go across at a height h to the rising curve, then down. The class that you reach starts at L, is w wide, and has a count of f, with F below it.
+       value = L + (h − F) ÷ f × w
+
+    2. Construct the lower quartile
+       h = N/4 = 12.5 is reached in 29.5–39.5.
+       Q₁ = 29.5 + (12.5 − 6) ÷ 10 × 10
+       Q₁ = 36
+
+    3. Construct the median
+       h = N/2 = 25 is reached in 39.5–49.5. The two curves cross here.
+       Median = 39.5 + (25 − 16) ÷ 12 × 10
+       Median = 47
+
+    4. Construct the upper quartile
+       h = 3N/4 = 37.5 is reached in 49.5–59.5.
+       Q₃ = 49.5 + (37.5 − 28) ÷ 11 × 10
+       Q₃ = 1279/22 ≈ 58.14
+
+    5. Find the interquartile range
+       Q₃ − Q₁ = (1279/22) − 36
+       IQR = 487/22 ≈ 22.14
+
+## What is proved, and what is only tested
+**The arithmetic is proved** by the compiler, for every table that's accepted and every run that finishes:
+- Adding, subtracting, multiplying, dividing and comparing fractions is exact.
+- The finished table keeps your counts. Each limit moves outward by half of the gap, the classes touch, and the running totals add up.
+- A bar's area is its count if the widths differ, and otherwise its height is. Each mode is where its two construction lines cross, and the polygon goes through the middle of each bar's top.
+- The curves have the counts below and above each boundary. The quartiles and the median are where the rising curve first reaches N/4, N/2 and 3N/4.
+- The percentiles and counts that you ask for are read exactly from that curve, and they agree with the quartiles and with the histogram's areas.
+- Rounding to `places` gives the nearest number, and a half goes away from zero.
+- On every axis, a centimetre stands for 1, 2 or 5 times a power of ten.
+
+**Two things are checked on every run.** A missing count has to be a whole number, 0 or more, and the finished table has to have any median that you gave. A median that a refusal suggests has to give the count that it names.
+
+**Everything else is only tested,** on worked examples and on generated tables:
+- Reading your table, settings and questions is only tested. So are accepting every valid table, finding a missing count whenever there's just one answer, what a refusal says, and that `--out` doesn't overwrite the table.
+- The written working is only tested, along with the interquartile range and the choice of which numbers to round. The tests work out every printed equation as a pupil would.
+- All of the drawing is only tested, including that it fits the grid and the page. The tests measure the SVG against the numbers on its axes. They don't display it, so lettering that overlaps or runs off the page in your font could go unnoticed.
+
+## Options and exit codes
+If you name no file, the table is read from standard input, and without `--out` the result is printed. `--text` gives just the working, as plain text.
+
+`--only` keeps one section, and you can repeat it. The sections are `totals`, `histogram`, `polygon`, `curves` and `questions`. The whole sheet is long, but one section usually fits on A4 on its side, unless it has many questions.
+
+The command exits with 1 if the table is refused or has no questions for `--only questions`. It exits with 2 for a wrong option, a file that can't be read or an `--out` that would overwrite the table, and with 3 if the output can't be written.
+
+## Writing a table
+- `title` is written at the top of the sheet, and `variable` under each graph.
 - Each row has a class and its count, with spaces, a tab, a comma, a semicolon, a colon or `|` between them. Rows can be in any order, and a line that starts with `#` is a comment.
 - A line ends with LF, CR, CR LF (which is one ending), a vertical tab, a form feed, U+0085, U+2028 or U+2029, in any mixture. Messages number the lines that way.
 - A class is `10-19`, `-5 to 0`, or a single value such as `3`. Limits, the median and the gap can be decimals, or fractions such as `98/3`.
@@ -61,34 +115,3 @@ It applies to each mode, the median, the quartiles, the interquartile range, and
 - Any other is just `≈` and exactly that many places: `Q₃ ≈ 58.1` in place of `Q₃ = 1279/22 ≈ 58.14`. A half goes away from zero, so −4.25 gives `≈ −4.3`, and a rounded zero has no minus sign.
 - The numbers inside a sum stay exact, as in `Q₃ − Q₁ = (1279/22) − 36`. So do the heights h, the boundaries, the bars' heights, the plotted points, the axes and the finished table. Nothing is worked out or drawn from a rounded number.
 - A `median` that you give still has to be exact. So a refusal that gives the table's median, or suggests one for a missing count, puts its exact value first, as in `85/3 ≈ 28.3`.
-
-## How far it can be trusted
-**Proved,** for every table that's accepted and every run that finishes. These proofs are about the arithmetic alone. Reading your rows, settings and questions is only tested, and so is writing or drawing those numbers on the sheet.
-- Adding, subtracting, multiplying, dividing and comparing fractions is exact. They're always in lowest terms.
-- The finished table has one class for each row, with the count that you gave. The rows all have the same gap between them, and each limit has moved outward by exactly half of it. If you gave a `gap`, it's exactly that one.
-- Each class has some width and ends where the next begins, and the running totals add up.
-- Each bar stands on its class. If the widths differ, its area is its count, and otherwise its height is.
-- Each tallest bar gives one mode, and no other bar does. Neighbours that tie count as one wide bar, and if there are several bars and all of them tie, there's no mode.
-- A mode is exactly where its two construction lines cross. They go from its bar's top corners to the tops of the neighbouring bars, or to 0 at an end of the table.
-- The polygon goes through the middle of each bar's top, and both of its ends have a height of 0. How far out they are is only tested.
-- The rising and falling curves have the counts below and above each boundary. The lower quartile, the median and the upper quartile are exactly where the rising curve first reaches N/4, N/2 and 3N/4, where N is the total count. The interquartile range is only tested.
-- Each question has one answer, in the order written. A percentile is exactly where the rising curve first reaches p% of N, and `top p%` is percentile 100 − p. `below` is the curve's height at your value, `above` is N less that, and `between` is the difference of two heights.
-- The count below percentile p is exactly p% of N, and percentiles 25, 50 and 75 are the quartiles.
-- The count between two values is the same share of N as the histogram's area between them is of its whole area.
-- Rounding to `places` gives the nearest number with that many places, and a half goes away from zero. A value that's already exact in that many is left alone. Which numbers on the sheet get rounded is only tested.
-- On every axis, a centimetre stands for 1, 2 or 5 times a power of ten. The axis covers the range that it was chosen for, but that this takes in the whole graph, and fits the page, is only tested.
-
-**Checked on every run:** a missing count is a whole number, 0 or more, and the finished table has any median that you gave, so a count is never rounded to fit. Before a refusal suggests a median, the table is solved again from it, and has to give the count that's named.
-
-**Only tested:**
-- Reading the table and sorting its rows, that a valid table is accepted, telling a gap from a class that was left out, and that a missing count is found whenever there's just one answer.
-- That the same lines give the same sheet, whichever endings they have.
-- Reading `places` and the questions, and which of them are refused.
-- What a refusal says: which classes it names, the `gap` line that it offers, that it suggests the nearest count, and that you can enter its median as it's written.
-- That `--out` doesn't overwrite the table.
-- The written working, with its percentages and rounded estimates. The tests work out every printed equation as a pupil would, check every cell of the finished table, and read both back from the sheet.
-- That `places` rounds every result from its exact value, to the same digits on its graph as in the working, and changes no other number and moves no construction. The tests round the exact sheet by long division, and compare.
-- All of the drawing. The tests measure the SVG against the numbers on its axes, and find each bar, curve and construction within 0.002 mm of where it belongs. They also measure the squares against real centimetres and the printed scale, and check that the constructions are dashed and have their working beside them, and that no label covers a line or a point. On the questions' graphs they check too that each construction stays on the grid and leads to its own two numbers, that no label covers another, and that each colour shows where lines are shared. They don't render it, so lettering that overlaps in your font could go unnoticed.
-- That all the lettering is on the page, and that a long `variable` or `title` is whole and covers nothing. The tests use the real widths of some letters from several scripts, and the program's estimate for the rest, so a font with far wider letters could still overrun.
-
-The generated tables for those tests have whole-number, decimal and fractional limits, narrow and wide classes, gaps that are given or guessed, ties, missing counts, and questions that coincide or are on a boundary.

@@ -29,6 +29,41 @@ test "a table comes from a file or standard input, and is printed or saved" with
   })
 }
 
+const example: [u8] = embed "../examples/marks.txt"
+
+test "the example in README.md saves its sheet, and prints its working" with scenarios {
+  with_tool(() => {
+    write_file("marks.txt", example)
+    expect run_command("marks.txt --out marks.svg") == CommandResult {}
+    expect read_file("marks.svg") is some(svg) and svg.contains(">x = 12<")
+    expect printed("marks.txt --text --only curves", "") == """
+      1. Join the running totals with a ruler
+         Go across at a height h to the rising curve, then down. The class that you reach starts at L, is w wide, and has a count of f, with F below it.
+         value = L + (h − F) ÷ f × w
+
+      2. Construct the lower quartile
+         h = N/4 = 12.5 is reached in 29.5–39.5.
+         Q₁ = 29.5 + (12.5 − 6) ÷ 10 × 10
+         Q₁ = 36
+
+      3. Construct the median
+         h = N/2 = 25 is reached in 39.5–49.5. The two curves cross here.
+         Median = 39.5 + (25 − 16) ÷ 12 × 10
+         Median = 47
+
+      4. Construct the upper quartile
+         h = 3N/4 = 37.5 is reached in 49.5–59.5.
+         Q₃ = 49.5 + (37.5 − 28) ÷ 11 × 10
+         Q₃ = 1279/22 ≈ 58.14
+
+      5. Find the interquartile range
+         Q₃ − Q₁ = (1279/22) − 36
+         IQR = 487/22 ≈ 22.14
+
+      """
+  })
+}
+
 const three_classes = "10-19 3\n20-29 5\n30-39 6\n"
 
 test "--out that names the table is refused, and the table is kept" with scenarios {
