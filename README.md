@@ -63,7 +63,7 @@ It finds that the missing count is 12, so that the total N is 50, and prints:
 - Rounding to `places` gives the nearest number, and a half goes away from zero.
 - On every axis, a centimetre stands for 1, 2 or 5 times a power of ten.
 
-**Two things are checked on every run.** A missing count has to be a whole number, 0 or more, and the finished table has to have any median that you gave. A median that a refusal suggests has to give the count that it names.
+**The median is checked on every run.** A missing count has to be a whole number, 0 or more, and the finished table has to have any median that you gave. A median that a refusal suggests has to give the count that it names.
 
 **Everything else is only tested,** on worked examples and on generated tables:
 - Reading your table, settings and questions is only tested. So are accepting every valid table, finding a missing count whenever there's just one answer, what a refusal says, and that `--out` doesn't overwrite the table.
